@@ -1,0 +1,71 @@
+// How the spring walks once it has been nudged, and what stops it.
+import ./field { Field, Height, Step }
+import ./grid { Direction, Spot }
+
+// Everything that decides what the spring does next.
+pub data Board { field: Field, spring: Spot, heading: Direction } where field.steps.has(spring)
+
+pub fn Board.underfoot(self) -> Step { @field.steps[@spring] }
+
+pub fn Board.height(self) -> Height { @underfoot().height }
+
+pub fn Board.facing(self, heading: Direction) -> Board { Board { ..self, heading } }
+
+pub fn Board.ahead(self) -> Spot { @spring.toward(@heading) }
+
+pub fn Board.can_step(self) -> Bool {
+  @field.steps.get(@ahead()) is some(step) and step.height == @height() - 1
+}
+
+// The board one step later, or none if the spring can't go on.
+pub fn Board.next(self) -> Board? {
+  spec target = @spring.toward(@heading)
+  spec steps = @field.steps
+  claim (result is not none)
+    == (steps.has(target) and steps[@spring].height - steps[target].height == 1)
+  claim if result is some(after) {
+    after.spring == target
+      and after.field == @field.pressed(target)
+      and after.heading == (steps[target].arrow else @heading)
+  }
+
+  // The spring never ends a step any higher, unless a piston has thrown it up from the floor.
+  claim if result is some(after) { after.height() < @height() or steps[target].would_rebound() }
+
+  if not @can_step() { return none }
+  spring = @ahead()
+  Board { field: @field.pressed(spring), spring, heading: @field.steps[spring].arrow else @heading }
+}
+
+pub type Ending = at_rest | at_flag | endless
+
+// The first board is the one that the walk began on, and each step adds another.
+pub data Walk { boards: List<Board>, ending: Ending } where not boards.is_empty()
+
+pub fn Walk.step_count(self) -> Int { @boards.size - 1 }
+
+pub fn Walk.last(self) -> Board { @boards[@boards.size - 1] }
+
+pub fn walk_from(start: Board, flag: Spot) -> Walk {
+  spec boards = result.boards
+  spec last = boards.size - 1
+  claim boards[0] == start
+  claim every i in 0..last { boards[i].next() == boards[i + 1] }
+
+  // The walk stops for the reason that it gives.
+  claim (result.ending == :at_flag) == (boards[last].spring == flag)
+  claim (result.ending == :endless) == boards[..last].has(boards[last])
+  claim if result.ending == :at_rest { not boards[last].can_step() }
+
+  // It never runs past the flag, or past a board that it has seen before.
+  claim every i in 0..last { boards[i].spring != flag and not boards[..i].has(boards[i]) }
+
+  var passed = List<Board>(), board = start
+  loop {
+    if board.spring == flag { return Walk { boards: passed + [board], ending: :at_flag } }
+    if passed.has(board) { return Walk { boards: passed + [board], ending: :endless } }
+    next = board.next() else return Walk { boards: passed + [board], ending: :at_rest }
+    passed.push(board)
+    board = next
+  }
+}
