@@ -1,4 +1,5 @@
 // How the spring walks once it has been nudged, and what stops it.
+import ./endless
 import ./field { Field, Height, Step }
 import ./grid { Direction, Spot }
 
@@ -25,7 +26,7 @@ pub fn Board.next(self) -> Board? {
     == (steps.has(target) and steps[@spring].height - steps[target].height == 1)
   claim if result is some(after) {
     after.spring == target
-      and after.field == @field.pressed(target)
+      and identical(after.field, @field.pressed(target))
       and after.heading == (steps[target].arrow else @heading)
   }
 
@@ -49,8 +50,9 @@ pub fn Walk.last(self) -> Board { @boards[@boards.size - 1] }
 pub fn walk_from(start: Board, flag: Spot) -> Walk {
   spec boards = result.boards
   spec last = boards.size - 1
-  claim boards[0] == start
-  claim every i in 0..last { boards[i].next() == boards[i + 1] }
+  claim terminates
+  claim identical(boards[0], start)
+  claim every i in 0..last { identical(boards[i].next(), some(boards[i + 1])) }
 
   // The walk stops for the reason that it gives.
   claim (result.ending == :at_flag) == (boards[last].spring == flag)
@@ -62,9 +64,21 @@ pub fn walk_from(start: Board, flag: Spot) -> Walk {
 
   var passed = List<Board>(), board = start
   loop {
+    invariant endless.same_layout(board, start)
+    invariant every i in 0..passed.size {
+      identical(passed[i].next(), some(passed.get(i + 1) else board))
+    }
+
+    invariant every i in 0..passed.size {
+      passed[i].spring != flag and not passed[..i].has(passed[i])
+    }
+
+    decreases endless.boards_left(start, passed)
+
     if board.spring == flag { return Walk { boards: passed + [board], ending: :at_flag } }
     if passed.has(board) { return Walk { boards: passed + [board], ending: :endless } }
     next = board.next() else return Walk { boards: passed + [board], ending: :at_rest }
+    proof endless.a_new_board_leaves_fewer(start, passed, board)
     passed.push(board)
     board = next
   }
