@@ -45,6 +45,8 @@ pub data Walk { boards: List<Board>, ending: Ending } where not boards.is_empty(
 
 pub fn Walk.step_count(self) -> Int { @boards.size - 1 }
 
+pub fn Walk.direction(self) -> Direction { @boards[0].heading }
+
 pub fn Walk.last(self) -> Board { @boards[@boards.size - 1] }
 
 pub fn walk_from(start: Board, flag: Spot) -> Walk {

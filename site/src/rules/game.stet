@@ -1,0 +1,54 @@
+// One try at a puzzle.
+import ./grid { Direction }
+import ./puzzle { Puzzle }
+import ./walk { Board, Walk, walk_from }
+
+pub type Game { pub readonly puzzle: Puzzle, pub readonly walks: List<Walk> }
+  claim @walks.size <= @puzzle.nudges
+  // Each walk is the one that the rules give, from where the one before it ended.
+  claim every i, walk in @walks {
+    before = if i == 0 { @puzzle.start } else { @walks[i - 1].last() }
+    identical(walk, walk_from(before.facing(walk.direction()), @puzzle.flag))
+  }
+  // No nudge is spent without the spring moving.
+  claim every walk in @walks { walk.step_count() > 0 }
+
+pub fn Game.new(take puzzle: Puzzle) -> Game { Game { puzzle, walks: [] } }
+
+pub fn Game.board(self) -> Board {
+  if @walks.last() is some(walk) { walk.last() } else { @puzzle.start }
+}
+
+pub fn Game.nudges_left(self) -> Int { @puzzle.nudges - @walks.size }
+
+pub fn Game.is_won(self) -> Bool { @board().spring == @puzzle.flag }
+
+pub fn Game.can_nudge(self, direction: Direction) -> Bool {
+  not @is_won() and @nudges_left() > 0 and @board().facing(direction).can_step()
+}
+
+// The ways in which the spring can be nudged now.
+pub fn Game.choices(self) -> List<Direction> { Direction.all.filter(way => @can_nudge(way)) }
+
+// Returns false, and costs nothing, if the spring can't go that way.
+pub fn Game.nudge(edit self, direction: Direction) -> Bool {
+  claim result == old @can_nudge(direction)
+  claim identical(@puzzle, old @puzzle)
+  claim if result {
+    identical(@walks, old @walks + [walk_from((old @board()).facing(direction), @puzzle.flag)])
+  } else {
+    identical(self, old self)
+  }
+
+  if not @can_nudge(direction) { return false }
+  walk = walk_from(@board().facing(direction), @puzzle.flag)
+  @walks.push(walk)
+  true
+}
+
+pub fn Game.undo(edit self) {
+  claim identical(@puzzle, old @puzzle)
+  claim identical(@walks[..], (old @walks)[..max((old @walks).size - 1, 0)])
+
+  _ = @walks.pop()
+}
