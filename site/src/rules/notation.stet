@@ -43,7 +43,7 @@ fn read_step(word: Str) -> Step? {
   step
 }
 
-table arrow_for(mark: u8) -> Direction? {
+pub table arrow_for(mark: u8) -> Direction? {
   '^'  => :up
   '>'  => :right
   'v'  => :down

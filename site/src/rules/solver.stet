@@ -39,3 +39,12 @@ pub fn winning_nudge(board: Board, flag: Spot, nudges: Int) -> Direction? {
 
   none
 }
+
+// Whether some way of spending at most `nudges` sets off an endless walk.
+pub fn can_walk_endlessly(board: Board, flag: Spot, nudges: Int) -> Bool {
+  nudges > 0 and Direction.all.any(direction => {
+    walk = walk_from(board.facing(direction), flag)
+    walk.ending == :endless
+      or (walk.step_count() > 0 and can_walk_endlessly(walk.last(), flag, nudges - 1))
+  })
+}

@@ -1,0 +1,16 @@
+// A puzzle as it's presented: with a name, and a word of advice.
+import ./puzzle { Puzzle }
+import ./solver
+
+// Progress is saved under the id, and links use it.
+pub data Stage { id: Text, title: Text, tip: Text, puzzle: Puzzle, has_endless_walk: Bool }
+
+pub fn Stage.new(id: Str, title: Str, tip: Str, take puzzle: Puzzle) -> Stage {
+  has_endless_walk = solver.can_walk_endlessly(puzzle.start, puzzle.flag, puzzle.nudges)
+  Stage { id, title, tip, puzzle, has_endless_walk }
+}
+
+pub fn Stage.written(title: Str, tip: Str, nudges: Int, field: Str) -> Stage {
+  puzzle = Puzzle.read(field, nudges) else panic("{title} isn't a puzzle")
+  Stage(title.lower_ascii().replace(" ", "-"), title, tip, puzzle)
+}
