@@ -46,7 +46,7 @@ const first_steps: List<Stage> = [
   ),
   Stage.written(
     "The Long Way Round",
-    "A pointed step turns the spring the way that it points. Choose well, and then sit " + "back.",
+    "A pointed step turns the spring the way that it points. Choose well, and then sit back.",
     1,
     """
       5pv  1r<  6mv  2p<
