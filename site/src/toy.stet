@@ -3,7 +3,9 @@ import browser
 import ./rules/campaign
 import ./scene/brush { Brush }
 import ./scene/camera { Camera }
-import ./scene/scene { draw_scene }
+import ./scene/motion { Playback }
+import ./scene/scene { Scene }
+import ./rules/walk { walk_from }
 
 pub view Toy() {
   <canvas role="img" aria-label="The field" on.mount={await keep_painting(element)}></canvas>
@@ -11,11 +13,14 @@ pub view Toy() {
 
 fn keep_painting(canvas: HTMLCanvasElement) {
   pen = canvas.get_context("2d") else return
+  puzzle = campaign.stages[3].puzzle
+  var playback = Playback(walk_from(puzzle.start.facing(:right), puzzle.flag))
   loop {
-    _ = await Window.next_frame()
-    board = campaign.stages[14].puzzle.start
+    now = await Window.next_frame()
+    playback.advance(1.0 / 60.0)
     (width, height) = wipe(canvas, pen)
-    draw_scene(Brush { pen, camera: Camera.framing(board.field, width, height) }, board)
+    scene = Scene { stride: playback.stride(), flag: puzzle.flag, seconds: now / 1000.0 }
+    scene.draw(Brush { pen, camera: Camera.framing(puzzle.start.field, width, height) })
   }
 }
 

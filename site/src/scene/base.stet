@@ -3,14 +3,15 @@ import math { pi }
 import ../rules/field { Color, Field }
 import ../rules/grid { Spot }
 import ./brush { Brush, circle }
-import ./camera { Place, base_corners, floor_at }
+import ./camera { Place, base_corners, floor_at, row_gap }
 import ./paint { paint_for, slate }
 
-const corner_radius = 0.4
+const corner_radius = 0.25
 
 pub fn draw_base(brush: Brush, field: Field) {
   brush.solid(rounded(base_corners(field)), 0.28, slate)
   for spot, _ in field.steps {
+    if (spot.column + spot.row) % 2 == 0 { brush.fill(floor_tile(spot), slate.css(lighter: 4.0)) }
     brush.fill(circle(floor_at(spot).moved(0.07, -0.03), 0.36), "rgb(8 8 28 / 0.26)")
   }
 
@@ -22,6 +23,12 @@ pub fn draw_base(brush: Brush, field: Field) {
     brush.line(route, slate.css(lighter: -9.0), 0.07)
     brush.line(route, paint_for(color).css(opacity: 0.62), 0.036)
   }
+}
+
+// A checkered floor makes it easier to see which steps are in line.
+fn floor_tile(spot: Spot) -> List<Place> {
+  corners = [(-0.5, -0.5), (0.5, -0.5), (0.5, 0.5), (-0.5, 0.5)]
+  corners.map(((x, y)) => floor_at(spot).moved(x, y * row_gap))
 }
 
 fn rounded(corners: [Place]) -> List<Place> {
