@@ -5,23 +5,67 @@
 :root {
   --radius: 12px;
   --font-heading: "Iowan Old Style", "Palatino Linotype", Palatino, Georgia, serif;
+  --gold: #ffd36b;
+  --soft: #b9bde0;
+  --glass: rgb(255 255 255 / 0.06);
+  --edge: rgb(255 255 255 / 0.13);
 }
 
 body {
   margin: 0;
-  background: radial-gradient(120% 90% at 62% 42%, #2b2b5e, #15162f 60%, #0d0e20) fixed #0d0e20;
+  background: #101126;
 }
 
 .page {
   display: grid;
-  grid-template-rows: auto minmax(0, 1fr);
-  height: 100dvh;
-  background: none;
+  grid-template-rows: auto 1fr;
+  min-height: 100dvh;
+  background: radial-gradient(90% 90% at 64% 50%, #30306a, #181936 62%, #101126);
+}
+
+button:not(.primary, .ghost) {
+  border-color: var(--edge);
+  background: var(--glass);
+}
+
+button:not(.primary, :disabled):hover {
+  background: var(--edge);
+}
+
+/* The frame */
+
+.page > header {
+  display: flex;
+  align-items: center;
+  gap: 4px;
+  padding: 16px 20px 0 32px;
+}
+
+h1 {
+  margin: 0 auto 0 0;
+  color: var(--gold);
+  font-size: 1.3rem;
+  font-style: italic;
+  font-weight: 500;
+  letter-spacing: 0;
+}
+
+main {
+  display: grid;
+  grid-template:
+    ".        toy" 1fr
+    "brief    toy" minmax(11rem, auto)
+    "report   toy" auto
+    "controls toy" auto
+    ".        toy" 1fr
+    / 21rem minmax(0, 1fr);
+  gap: 16px 24px;
+  padding: 0 24px 16px 32px;
 }
 
 .toy {
+  grid-area: toy;
   position: relative;
-  height: 100%;
 }
 
 .toy canvas {
@@ -29,4 +73,138 @@ body {
   inset: 0;
   width: 100%;
   height: 100%;
+}
+
+/* The panel */
+
+.brief {
+  grid-area: brief;
+}
+
+.brief h2 {
+  margin: 2px 0 8px;
+  font-size: 2rem;
+  line-height: 1.1;
+}
+
+.tip {
+  margin: 0;
+  color: var(--soft);
+}
+
+.report {
+  grid-area: report;
+  padding: 14px 16px;
+  border: 1px solid var(--edge);
+  border-radius: 16px;
+  background: var(--glass);
+  transition: border-color 0.4s, background 0.4s;
+}
+
+.report.won {
+  border-color: var(--gold);
+  background: rgb(255 211 107 / 0.12);
+}
+
+.report h3 {
+  display: flex;
+  align-items: center;
+  gap: 8px;
+  margin: 0 0 6px;
+  font: 700 1.05rem/1.4 var(--font-sans);
+}
+
+/* There's room for the longest message, so that the buttons stay where they are. */
+.report p {
+  min-height: 3lh;
+  margin: 0;
+}
+
+.pips {
+  display: flex;
+  gap: 6px;
+  margin-left: auto;
+}
+
+.pips i {
+  width: 14px;
+  height: 14px;
+  border: 2px solid var(--gold);
+  border-radius: 50%;
+  background: var(--gold);
+  transition: background 0.3s, opacity 0.3s;
+}
+
+.pips .spent {
+  background: none;
+  opacity: 0.35;
+}
+
+.controls {
+  grid-area: controls;
+  display: flex;
+  align-items: center;
+  gap: 20px;
+}
+
+.pad {
+  display: grid;
+  grid-template:
+    ".    up   ." 46px
+    "left .    right" 46px
+    ".    down ." 46px
+    / 46px 46px 46px;
+}
+
+.pad button {
+  width: 100%;
+  height: 100%;
+  border-radius: 50%;
+}
+
+.pad-up { grid-area: up }
+.pad-right { grid-area: right; rotate: 90deg }
+.pad-down { grid-area: down; rotate: 180deg }
+.pad-left { grid-area: left; rotate: 270deg }
+
+.tools {
+  display: grid;
+  flex: 1;
+  gap: 8px;
+}
+
+/* On a phone, the toy goes between the puzzle's name and the buttons. */
+@media (max-width: 760px) and (orientation: portrait), (max-width: 560px) {
+  .page > header {
+    padding: 8px 8px 0 16px;
+  }
+
+  h1 {
+    font-size: 1rem;
+    line-height: 1.15;
+  }
+
+  main {
+    grid-template: "brief" auto "toy" minmax(15rem, 1fr) "report" auto "controls" auto / minmax(0, 1fr);
+    gap: 8px;
+    padding: 4px 16px 12px;
+    font-size: 0.9rem;
+  }
+
+  .brief h2 {
+    margin-bottom: 2px;
+    font-size: 1.4rem;
+  }
+
+  .toy {
+    margin-inline: -12px;
+  }
+
+  .report {
+    padding: 8px 12px;
+  }
+
+  .report h3 {
+    margin: 0;
+  }
 }

@@ -1,8 +1,15 @@
+import ./commands
+import ./panel { Brief, Controls, Report }
 import ./toy { Toy }
 
 view Page() {
-  <div class="page dark">
+  <div class="page dark" on.keydown={commands.press(event)}>
     <header><h1>"The Spring That Keeps Descending"</h1></header>
-    <main><div class="toy"><Toy/></div></main>
+    <main>
+      <Brief/>
+      <div class="toy"><Toy/></div>
+      <Report/>
+      <Controls/>
+    </main>
   </div>
 }

@@ -1,9 +1,53 @@
-import test_tabs { css, open_tab, wait }
+import test_tabs { css, wait }
+import ./helpers { headline, open, status }
 
-test "the field is painted on the canvas" with test_tabs {
-  tab = open_tab("/")
-  wait(100ms)
-  size = tab.bounding_box(css("canvas"))
-  expect tab.color_at(css("canvas"), size.width / 2.0, size.height / 2.0).a == 255
-  expect tab.color_at(css("canvas"), 1.0, 1.0).a == 0
+with test_tabs
+
+test "one nudge walks the spring to the first flag, which isn't announced until it gets there" {
+  tab = open("/")
+  expect headline(tab) == "1 nudge left"
+  tab.click("Nudge right")
+  wait(2s)
+  expect headline(tab) == "0 nudges left" and status(tab) == "Down it goes…"
+  wait(3s)
+  expect headline(tab) == "You reached the flag!"
+  expect status(tab)
+    == "It took 5 steps, every one of them down, to reach a flag that began 3 levels higher."
+}
+
+test "a nudge that can't be taken is explained, and costs nothing" {
+  tab = open("/")
+  tab.press("left")
+  expect status(tab) == "There's no step that way." and headline(tab) == "1 nudge left"
+  expect tab.is_disabled("Undo")
+}
+
+test "undoing in the middle of a walk stops it, and it doesn't go on to win" {
+  tab = open("/")
+  tab.press("right")
+  wait(1s)
+  tab.press("z")
+  wait(5s)
+  expect headline(tab) == "1 nudge left"
+  expect status(tab) == "Nudge the spring onto a step that's one level lower."
+}
+
+test "a walk can be skipped, and the puzzle started over" {
+  tab = open("/")
+  tab.press("right")
+  tab.click("Skip")
+  expect headline(tab) == "You reached the flag!"
+  tab.click("Start over")
+  expect headline(tab) == "1 nudge left"
+}
+
+test "a walk waits while the tab is hidden" {
+  tab = open("/")
+  tab.press("right")
+  wait(400ms)
+  tab.hide()
+  wait(1m)
+  tab.show()
+  wait(400ms)
+  expect status(tab) == "Down it goes…"
 }

@@ -1,11 +1,9 @@
 // The canvas that the toy is drawn on.
 import browser
-import ./rules/campaign
+import ./play
 import ./scene/brush { Brush }
 import ./scene/camera { Camera }
-import ./scene/motion { Playback }
 import ./scene/scene { Scene }
-import ./rules/walk { walk_from }
 
 pub view Toy() {
   <canvas role="img" aria-label="The field" on.mount={await keep_painting(element)}></canvas>
@@ -13,15 +11,19 @@ pub view Toy() {
 
 fn keep_painting(canvas: HTMLCanvasElement) {
   pen = canvas.get_context("2d") else return
-  puzzle = campaign.stages[3].puzzle
-  var playback = Playback(walk_from(puzzle.start.facing(:right), puzzle.flag))
   loop {
     now = await Window.next_frame()
-    playback.advance(1.0 / 60.0)
     (width, height) = wipe(canvas, pen)
-    scene = Scene { stride: playback.stride(), flag: puzzle.flag, seconds: now / 1000.0 }
-    scene.draw(Brush { pen, camera: Camera.framing(puzzle.start.field, width, height) })
+    scene(now / 1000.0).draw(Brush { pen, camera: camera_for(width, height) })
   }
+}
+
+fn camera_for(width: F64, height: F64) -> Camera {
+  Camera.framing(play.stage.puzzle.start.field, width, height)
+}
+
+fn scene(seconds: F64) -> Scene {
+  Scene { stride: play.stride, flag: play.stage.puzzle.flag, seconds }
 }
 
 // Clears the canvas, and gives it one pixel for each of the screen's. Returns its size on the page.

@@ -1,0 +1,31 @@
+// Everything that can be done from the keyboard.
+import widgets/shortcuts { Command }
+import ./play
+import ./rules/grid { Direction }
+
+pub type Action = nudge(Direction) | skip | undo | start_over
+
+pub const commands: List<Command<Action>> = [
+  Command { id: :nudge(:up), label: "Nudge up", keys: "up" },
+  Command { id: :nudge(:down), label: "Nudge down", keys: "down" },
+  Command { id: :nudge(:left), label: "Nudge left", keys: "left" },
+  Command { id: :nudge(:right), label: "Nudge right", keys: "right" },
+  Command { id: :skip, label: "Skip to the end of a walk", keys: "s" },
+  Command { id: :undo, label: "Undo", keys: "z" },
+  Command { id: :start_over, label: "Start over", keys: "r" },
+]
+
+var listener = shortcuts.Listener()
+
+pub fn press(key: KeyEvent) {
+  chosen = @listener.press(key, commands) else return
+
+  // A key that's held too long mustn't spend a second nudge.
+  if key.repeat { return }
+  match chosen {
+    :nudge(direction) => play.nudge(direction)
+    :skip => play.finish_walk()
+    :undo => play.undo()
+    :start_over => play.start_over()
+  }
+}

@@ -1,0 +1,33 @@
+// What the page says about the game.
+import ./rules/game { Game }
+import ./rules/walk { Board }
+
+pub fn describe(game: Game) -> Text {
+  if game.is_won() { return describe_win(game) }
+  walk = game.walks.last() else return "Nudge the spring onto a step that's one level lower."
+  steps = walk.step_count().with_noun("step", "steps")
+  "The spring took {steps}, and rests at {game.board().height()}. {outlook(game)}"
+}
+
+fn outlook(game: Game) -> Text {
+  if game.nudges_left() == 0 { return "That was the last nudge, so undo or start over." }
+  if game.choices().is_empty() {
+    return "There's no step down from here, so undo or start over."
+  }
+
+  "Which way now?"
+}
+
+fn describe_win(game: Game) -> Text {
+  steps = game.walks.sum(walk => walk.step_count()).with_noun("step", "steps")
+  head_start = game.puzzle.start.field.steps[game.puzzle.flag].height - game.puzzle.start.height()
+  levels = head_start.with_noun("level", "levels")
+  "It took {steps}, every one of them down, to reach a flag that began {levels} higher."
+}
+
+// Why the spring can't take the step ahead of it.
+pub fn explain_refusal(board: Board) -> Text {
+  if board.height() == 1 { return "The spring is at 1, and no step is lower than that." }
+  step = board.field.steps.get(board.ahead()) else return "There's no step that way."
+  "That step is at {step.height}. From {board.height()}, the spring needs a {board.height() - 1}."
+}

@@ -1,0 +1,28 @@
+import ./rules/campaign { stages }
+import ./rules/grid { Direction }
+
+fn after(number: Int, nudges: [Direction]) -> Game {
+  var game = Game(stages[number - 1].puzzle)
+  for direction in nudges { expect game.nudge(direction) }
+  game
+}
+
+test "a walk is reported with its length, the spring's height and what can be done next" {
+  expect describe(after(2, [:left])) == "The spring took 2 steps, and rests at 6. Which way now?"
+  expect describe(after(2, [:up]))
+    == "The spring took 1 step, and rests at 1. There's no step down from here, so undo or start over."
+  expect describe(after(2, [:left, :up]))
+    == "The spring took 1 step, and rests at 4. That was the last nudge, so undo or start over."
+}
+
+test "a win counts the steps of every walk, and where the flag began and not where it ended" {
+  expect describe(after(7, [:left, :down, :right]))
+    == "It took 5 steps, every one of them down, to reach a flag that began 3 levels higher."
+}
+
+test "a refusal gives the heights as they are now" {
+  expect explain_refusal(after(2, [:left]).board().facing(:right))
+    == "That step is at 2. From 6, the spring needs a 5."
+  expect explain_refusal(after(2, [:up]).board().facing(:left))
+    == "The spring is at 1, and no step is lower than that."
+}

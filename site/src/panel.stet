@@ -1,0 +1,59 @@
+// The words and the buttons beside the toy.
+import icons { Icon }
+import ./play
+import ./rules/grid { Direction }
+
+pub view Brief() {
+  <section class="brief">
+    <h2>{play.stage.title}</h2>
+    <p class="tip">{play.stage.tip}</p>
+  </section>
+}
+
+pub view Report() {
+  <section class="report" class.won={play.is_won}>
+    if play.is_won {
+      <h3><Icon name={icons.flag}/>"You reached the flag!"</h3>
+    } else {
+      <Nudges left={play.game.nudges_left()} total={play.stage.puzzle.nudges}/>
+    }
+    <p role="status">{play.status}</p>
+  </section>
+}
+
+view Nudges(left: Int, total: Int) {
+  <h3>
+    "{left.with_noun("nudge", "nudges")} left"
+    <span class="pips" aria-hidden="true">
+      for index in 0..total { <i class.spent={index >= left}></i> }
+    </span>
+  </h3>
+}
+
+pub view Controls() {
+  <section class="controls">
+    <div class="pad" role="group" aria-label="Nudge">
+      for direction in Direction.all {
+        <button
+          class="icon pad-{direction.name}"
+          class.primary={play.choices.has(direction)}
+          aria-label="Nudge {direction.name}"
+          on.click={play.nudge(direction)}
+        >
+          <Icon name={icons.arrow_up}/>
+        </button>
+      }
+    </div>
+    <div class="tools">
+      <button disabled={play.game.walks.is_empty()} on.click={play.undo()}>
+        <Icon name={icons.undo_2}/>"Undo"
+      </button>
+      <button disabled={play.game.walks.is_empty()} on.click={play.start_over()}>
+        <Icon name={icons.rotate_ccw}/>"Start over"
+      </button>
+      <button disabled={not play.is_walking} on.click={play.finish_walk()}>
+        <Icon name={icons.fast_forward}/>"Skip"
+      </button>
+    </div>
+  </section>
+}

@@ -1,0 +1,73 @@
+// The game that's being played. A nudge changes the game at once, and its walk is then played back,
+// so leaving a walk half shown can never leave the game half changed.
+import ./commentary
+import ./rules/campaign
+import ./rules/game { Game }
+import ./rules/grid { Direction }
+import ./scene/motion { Playback, Stride }
+
+pub var stage = campaign.stages[0]
+pub var game = Game(campaign.stages[0].puzzle)
+pub var playback: Playback? = none
+
+// An answer to the last thing that the player tried, if that didn't change the game.
+var remark: Text? = none
+
+pub live is_walking = @playback is not none
+pub live is_won = not @is_walking and @game.is_won()
+pub live choices: List<Direction> = if @is_walking { [] } else { @game.choices() }
+pub live stride = @playback?.stride() else Stride.standing(@game.board())
+
+pub live status: Text = if @is_walking {
+  "Down it goes…"
+} else {
+  @remark else commentary.describe(@game)
+}
+
+pub fn nudge(direction: Direction) {
+  if @is_walking or @game.is_won() or @game.nudges_left() == 0 { return }
+  if not @game.nudge(direction) {
+    @remark = commentary.explain_refusal(@game.board().facing(direction))
+    return
+  }
+
+  @remark = none
+  @playback = @game.walks.last().map(walk => Playback(walk))
+}
+
+pub fn undo() {
+  @game.undo()
+  settle()
+}
+
+pub fn start_over() {
+  @game = Game(@stage.puzzle)
+  settle()
+}
+
+fn settle() {
+  @playback = none
+  @remark = none
+}
+
+// Jumps to the end of the walk that's being shown.
+pub fn finish_walk() { @playback = none }
+
+task show_walk {
+  run while @is_walking
+
+  var last_frame = await Window.next_frame()
+  loop {
+    now = await Window.next_frame()
+
+    // A hidden tab gets no frames, and the walk should wait for its player to come back.
+    advance(min(now - last_frame, 250.0) / 1000.0)
+    last_frame = now
+  }
+}
+
+fn advance(seconds: F64) {
+  var shown = @playback else return
+  shown.advance(seconds)
+  if shown.is_over() { finish_walk() } else { @playback = shown }
+}
