@@ -4,6 +4,7 @@
 
 :root {
   --radius: 12px;
+  --font-size: 15px;
   --font-heading: "Iowan Old Style", "Palatino Linotype", Palatino, Georgia, serif;
   --gold: #ffd36b;
   --soft: #b9bde0;
@@ -75,6 +76,23 @@ main {
   height: 100%;
 }
 
+.toy .clickable {
+  cursor: pointer;
+}
+
+.caption {
+  position: absolute;
+  inset: auto 0 0;
+  width: fit-content;
+  margin: 0 auto;
+  padding: 4px 14px;
+  border: 1px solid var(--edge);
+  border-radius: 16px;
+  background: #101126;
+  font-size: 0.9em;
+  pointer-events: none;
+}
+
 /* The panel */
 
 .brief {
@@ -83,8 +101,7 @@ main {
 
 .brief h2 {
   margin: 2px 0 8px;
-  font-size: 2rem;
-  line-height: 1.1;
+  font: 700 2.1rem/1.1 var(--font-heading);
 }
 
 .tip {

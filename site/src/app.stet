@@ -7,7 +7,7 @@ view Page() {
     <header><h1>"The Spring That Keeps Descending"</h1></header>
     <main>
       <Brief/>
-      <div class="toy"><Toy/></div>
+      <Toy/>
       <Report/>
       <Controls/>
     </main>

@@ -1,5 +1,7 @@
 // What the page says about the game.
+import ./rules/field { Field, Step }
 import ./rules/game { Game }
+import ./rules/grid { Spot }
 import ./rules/walk { Board }
 
 pub fn describe(game: Game) -> Text {
@@ -31,3 +33,24 @@ pub fn explain_refusal(board: Board) -> Text {
   step = board.field.steps.get(board.ahead()) else return "There's no step that way."
   "That step is at {step.height}. From {board.height()}, the spring needs a {board.height() - 1}."
 }
+
+pub fn describe_step(field: Field, spot: Spot) -> Text {
+  step = field.steps[spot]
+  partner = field.partner_of(spot) else return "This {name_of(step)} never moves."
+  other = field.steps[partner].height
+  "This {name_of(step)} has its partner at {other}."
+}
+
+fn name_of(step: Step) -> Text {
+  kind: Text = if step.color is some(color) { "{color.name} piston" } else { "stone" }
+  "{kind} at {step.height}" + (step.arrow.map(arrow => " that points {arrow.name}") else "")
+}
+
+// The whole board, for someone who can't see the picture.
+pub fn describe_board(board: Board, flag: Spot) -> Text {
+  var text = "The spring is in {place_of(board.spring)}. The flag is in {place_of(flag)}."
+  for spot, step in board.field.steps { text.add(" In {place_of(spot)}, {name_of(step)}.") }
+  text
+}
+
+fn place_of(spot: Spot) -> Text { "row {spot.row + 1}, column {spot.column + 1}" }

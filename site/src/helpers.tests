@@ -1,4 +1,7 @@
-import test_tabs { BrowserTab, css, open_tab, role, wait }
+import test_tabs { BrowserTab, css, open_tab, wait }
+import ./rules/campaign { stages }
+import ./rules/grid { Spot }
+import ./scene/camera { Camera, Pixel, top_of }
 
 // Frames are slow to paint without a graphics card, so the tests ask for few of them.
 pub fn open(address: Str) -> BrowserTab {
@@ -11,3 +14,19 @@ pub fn open(address: Str) -> BrowserTab {
 pub fn status(tab: BrowserTab) -> Text { tab.texts(css(".report p")).join("") }
 
 pub fn headline(tab: BrowserTab) -> Text { tab.texts(css(".report h3")).join("") }
+
+// Where on the canvas the top of a step would be, at the given height. `number` is the puzzle's,
+// and `offset` goes to the right of the step's middle.
+pub fn pixel_of(
+  tab: BrowserTab,
+  number: Int,
+  column: Int,
+  row: Int,
+  height: Int,
+  offset: F64 = 0.0,
+) -> Pixel {
+  size = tab.bounding_box(css("canvas"))
+  camera = Camera.framing(stages[number - 1].puzzle.start.field, size.width, size.height)
+  middle = camera.project(top_of(Spot { column, row }, F64(height)))
+  Pixel { ..middle, x: middle.x + offset * camera.scale }
+}

@@ -3,7 +3,7 @@
 import ./commentary
 import ./rules/campaign
 import ./rules/game { Game }
-import ./rules/grid { Direction }
+import ./rules/grid { Direction, Spot }
 import ./scene/motion { Playback, Stride }
 
 pub var stage = campaign.stages[0]
@@ -33,6 +33,12 @@ pub fn nudge(direction: Direction) {
 
   @remark = none
   @playback = @game.walks.last().map(walk => Playback(walk))
+}
+
+// The nudge that leads to this spot, if it's next to the spring.
+pub fn way_to(spot: Spot) -> Direction? {
+  spring = @game.board().spring
+  Direction.all.first_where(direction => spring.toward(direction) == spot)
 }
 
 pub fn undo() {

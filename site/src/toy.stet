@@ -1,12 +1,54 @@
 // The canvas that the toy is drawn on.
 import browser
+import ./commentary
 import ./play
+import ./rules/grid { Spot }
 import ./scene/brush { Brush }
-import ./scene/camera { Camera }
+import ./scene/camera { Camera, Pixel }
 import ./scene/scene { Scene }
 
+// The step that the mouse is over, or that a finger last touched.
+var pointed_at: Spot? = none
+
+live inspected: Spot? = if @pointed_at is some(spot)
+    and not play.is_walking
+    and play.game.board().field.steps.has(spot) {
+  spot
+} else {
+  none
+}
+
+live is_on_choice =
+  @inspected is some(spot) and play.way_to(spot) is some(way) and play.choices.has(way)
+
 pub view Toy() {
-  <canvas role="img" aria-label="The field" on.mount={await keep_painting(element)}></canvas>
+  <div class="toy">
+    <canvas
+      role="img"
+      aria-label={commentary.describe_board(play.game.board(), play.stage.puzzle.flag)}
+      class.clickable={@is_on_choice}
+      on.mount={await keep_painting(element)}
+      on.pointermove={if not event.touch { @pointed_at = spot_under(event) }}
+      on.pointerleave={if not event.touch { @pointed_at = none }}
+      on.click={choose(spot_under(event))}
+    ></canvas>
+    if @inspected is some(spot) {
+      <p class="caption">{commentary.describe_step(play.game.board().field, spot)}</p>
+    }
+  </div>
+}
+
+fn spot_under(event: PointerEvent) -> Spot? {
+  pixel = Pixel { x: event.x, y: event.y }
+  camera_for(event.width, event.height).spot_at(play.game.board().field, pixel)
+}
+
+// Choosing a step next to the spring nudges it that way. Any other step just shows its partner.
+fn choose(chosen: Spot?) {
+  @pointed_at = chosen
+  direction = play.way_to(chosen else return) else return
+  if play.choices.has(direction) { @pointed_at = none }
+  play.nudge(direction)
 }
 
 fn keep_painting(canvas: HTMLCanvasElement) {
@@ -23,7 +65,13 @@ fn camera_for(width: F64, height: F64) -> Camera {
 }
 
 fn scene(seconds: F64) -> Scene {
-  Scene { stride: play.stride, flag: play.stage.puzzle.flag, seconds }
+  Scene {
+    stride: play.stride,
+    flag: play.stage.puzzle.flag,
+    choices: play.choices,
+    inspected: @inspected,
+    seconds,
+  }
 }
 
 // Clears the canvas, and gives it one pixel for each of the screen's. Returns its size on the page.

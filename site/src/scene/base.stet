@@ -4,6 +4,7 @@ import ../rules/field { Color, Field }
 import ../rules/grid { Spot }
 import ./brush { Brush, circle }
 import ./camera { Place, base_corners, floor_at, row_gap }
+import ./motion { Stride }
 import ./paint { paint_for, slate }
 
 const corner_radius = 0.25
@@ -23,6 +24,16 @@ pub fn draw_base(brush: Brush, field: Field) {
     brush.line(route, slate.css(lighter: -9.0), 0.07)
     brush.line(route, paint_for(color).css(opacity: 0.62), 0.036)
   }
+}
+
+// The pipe of the piston that's being pressed lights up.
+pub fn draw_surge(brush: Brush, stride: Stride) {
+  (field, pressed) = (stride.before.field, stride.after.spring)
+  color = field.steps[pressed].color else return
+  partner = field.partner_of(pressed) else return
+  route = pipe_route(pressed, partner, color)
+  brush.line(route, paint_for(color).css(opacity: 0.35 * stride.glow()), 0.17)
+  brush.line(route, paint_for(color).css(lighter: 20.0, opacity: stride.glow()), 0.055)
 }
 
 // A checkered floor makes it easier to see which steps are in line.
@@ -47,7 +58,7 @@ fn rounded(corners: [Place]) -> List<Place> {
 fn comes_first(a: Spot, b: Spot) -> Bool { (a.row, a.column) < (b.row, b.column) }
 
 // A pipe keeps to the gaps between the steps, where each color has a lane of its own.
-pub fn pipe_route(from: Spot, to: Spot, color: Color) -> List<Place> {
+fn pipe_route(from: Spot, to: Spot, color: Color) -> List<Place> {
   if comes_first(to, from) { return pipe_route(to, from, color).reversed() }
   (start, end) = (floor_at(from), floor_at(to))
   if (to.column - from.column).abs() + to.row - from.row == 1 { return [start, end] }

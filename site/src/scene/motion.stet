@@ -27,6 +27,11 @@ pub fn Stride.press(self) -> F64 {
   ((@beat - landing_beat) / (1.0 - landing_beat)).clamp(0.0, 1.0)
 }
 
+// How brightly the pair that's moving is lit, from 0 to 1.
+pub fn Stride.glow(self) -> F64 {
+  (pi * max(0.0, @beat - landing_beat) / (@beats() - landing_beat)).sin()
+}
+
 // The two pistons of a pair mirror each other all the way, so they add up to seven in every frame.
 pub fn Stride.height_at(self, spot: Spot) -> F64 {
   (from, to) = (F64(@before.field.steps[spot].height), F64(@after.field.steps[spot].height))

@@ -1,19 +1,28 @@
 // Paints one whole frame.
-import ../rules/grid { Spot }
-import ./base { draw_base }
+import ../rules/grid { Direction, Spot }
+import ./base { draw_base, draw_surge }
 import ./brush { Brush }
 import ./camera { top_of }
 import ./flag { draw_flag }
+import ./marks { draw_halo, draw_invitation, draw_link }
 import ./motion { Stride }
 import ./spring { draw_spring, draw_spring_height }
 import ./steps { draw_step }
 
-// `seconds` is a clock for the things that move by themselves.
-pub data Scene { stride: Stride, flag: Spot, seconds: F64 }
+pub data Scene {
+  stride: Stride,
+  flag: Spot,
+  choices: List<Direction>,
+  // The step that the player is pointing at.
+  inspected: Spot?,
+  // A clock for the things that move by themselves.
+  seconds: F64,
+}
 
 pub fn Scene.draw(self, brush: Brush) {
   field = @stride.before.field
   draw_base(brush, field)
+  draw_surge(brush, @stride)
 
   // The spring goes over everything else in the nearer of the rows that it's in.
   spring_row = max(@stride.before.spring.row, @stride.after.spring.row)
@@ -22,10 +31,25 @@ pub fn Scene.draw(self, brush: Brush) {
   draw_spring(brush, @stride)
   if @stride.beat == 0.0 { draw_spring_height(brush, @stride) }
   for spot in spots.filter(spot => spot.row > spring_row) { @draw_spot(brush, spot) }
+
+  for direction in @choices { draw_invitation(brush, @stride, direction, @seconds) }
+  if @inspected is some(spot) { draw_link(brush, @stride, spot) }
 }
 
 fn Scene.draw_spot(self, brush: Brush, spot: Spot) {
+  step = @stride.before.field.steps[spot]
   height = @stride.height_at(spot)
-  draw_step(brush, spot, @stride.before.field.steps[spot], height)
+  draw_step(brush, spot, step, height)
+  if @is_linked(@inspected, spot) {
+    draw_halo(brush, top_of(spot, height), step, "white")
+  } else if @is_linked(@stride.after.spring, spot) {
+    draw_halo(brush, top_of(spot, height), step, "rgb(255 255 255 / {@stride.glow()})")
+  }
+
   if spot == @flag { draw_flag(brush, top_of(spot, height), @seconds) }
+}
+
+fn Scene.is_linked(self, chosen: Spot?, spot: Spot) -> Bool {
+  steps = @stride.before.field.steps
+  chosen is some(other) and steps[other].is_linked_to(steps[spot])
 }

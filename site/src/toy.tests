@@ -1,0 +1,72 @@
+import test_tabs { BrowserTab, css, role, wait }
+import ./helpers { headline, open, pixel_of, status }
+
+with test_tabs
+
+fn point_at(tab: BrowserTab, column: Int, row: Int, height: Int) {
+  pixel = pixel_of(tab, 1, column, row, height)
+  tab.point_at(css("canvas"), pixel.x, pixel.y)
+}
+
+fn click_step(tab: BrowserTab, column: Int, row: Int, height: Int) {
+  point_at(tab, column, row, height)
+  tab.pointer_down()
+  tab.pointer_up()
+}
+
+// The heights at which the canvas has the flat top of a piston of this color, near its right edge.
+fn painted_heights(tab: BrowserTab, column: Int, row: Int, color: (Int, Int, Int)) -> List<Int> {
+  [1, 2, 3, 4, 5, 6].filter(height => {
+    pixel = pixel_of(tab, 1, column, row, height, offset: 0.345)
+    seen = tab.color_at(css("canvas"), pixel.x, pixel.y)
+    (seen.r - color.0).abs() + (seen.g - color.1).abs() + (seen.b - color.2).abs() < 9
+  })
+}
+
+const red = (243, 73, 84)
+const blue = (67, 134, 249)
+
+test "pistons are painted at their heights, before a walk and after it" {
+  tab = open("/")
+  expect painted_heights(tab, 1, 1, red) == [1] and painted_heights(tab, 1, 0, red) == [6]
+  expect painted_heights(tab, 2, 1, blue) == [5] and painted_heights(tab, 2, 0, blue) == [2]
+  tab.press("right")
+  wait(5s)
+  expect painted_heights(tab, 1, 1, red) == [6] and painted_heights(tab, 1, 0, red) == [1]
+  expect painted_heights(tab, 2, 1, blue) == [4] and painted_heights(tab, 2, 0, blue) == [3]
+}
+
+test "pointing at a step says what it is, and where its partner is" {
+  tab = open("/")
+  point_at(tab, 2, 1, 5)
+  expect tab.texts(css(".caption")) == ["This blue piston at 5 has its partner at 2."]
+  point_at(tab, 5, 1, 5)
+  expect tab.texts(css(".caption")) == ["This stone at 5 never moves."]
+  tab.hover("Nudge up")
+  expect tab.count(css(".caption")) == 0
+}
+
+test "clicking the next step nudges the spring, and clicking a far one doesn't" {
+  tab = open("/")
+  click_step(tab, 4, 1, 1)
+  expect headline(tab) == "1 nudge left"
+  click_step(tab, 1, 1, 1)
+  expect headline(tab) == "0 nudges left" and status(tab) == "Down it goes…"
+}
+
+test "a finger's tap shows a partner until the next tap" {
+  tab = open("/")
+  pixel = pixel_of(tab, 1, 3, 0, 4)
+  tab.finger_down(css("canvas"), pixel.x, pixel.y)
+  tab.finger_up()
+  expect tab.texts(css(".caption")) == ["This green piston at 4 has its partner at 3."]
+  tab.finger_down(css("canvas"), 5.0, 5.0)
+  tab.finger_up()
+  expect tab.count(css(".caption")) == 0
+}
+
+test "a screen reader is told the whole board" {
+  label = open("/").name_of(css("canvas"))
+  expect label.starts_with("The spring is in row 2, column 1. The flag is in row 2, column 6.")
+  expect label.contains("In row 1, column 3, blue piston at 2.")
+}
