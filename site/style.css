@@ -104,6 +104,39 @@ main {
   font: 700 2.1rem/1.1 var(--font-heading);
 }
 
+.kicker {
+  display: flex;
+  align-items: center;
+  gap: 10px;
+  margin: 0;
+  color: var(--soft);
+  font-size: 0.8rem;
+  letter-spacing: 0.08em;
+  text-transform: uppercase;
+}
+
+.medals {
+  display: inline-flex;
+  gap: 4px;
+}
+
+.medal {
+  display: grid;
+  place-items: center;
+  width: 24px;
+  height: 24px;
+  border: 1px dashed #ffffff40;
+  border-radius: 50%;
+  color: #8d92bd;
+  font-size: 12px;
+}
+
+.medal.earned {
+  border: none;
+  background: var(--gold);
+  color: #171a33;
+}
+
 .tip {
   margin: 0;
   color: var(--soft);
@@ -184,10 +217,79 @@ main {
 .pad-down { grid-area: down; rotate: 180deg }
 .pad-left { grid-area: left; rotate: 270deg }
 
+.onward {
+  flex-direction: column;
+  width: 138px;
+  height: 138px;
+  border-radius: 50%;
+  font-weight: 700;
+}
+
 .tools {
   display: grid;
   flex: 1;
   gap: 8px;
+}
+
+/* The dialogs */
+
+dialog {
+  background: #1b1c3c;
+}
+
+dialog > header {
+  display: flex;
+  align-items: center;
+  gap: 16px;
+}
+
+dialog h2 {
+  margin: 0 auto 0 0;
+  font: 700 1.6rem var(--font-heading);
+}
+
+dialog h3 {
+  margin: 16px 0 8px;
+  color: var(--gold);
+  font-size: 1rem;
+}
+
+dialog > header p {
+  margin: 0;
+  color: var(--soft);
+}
+
+.picker {
+  width: min(58rem, 100vw - 24px);
+  max-width: none;
+}
+
+.tiles {
+  display: grid;
+  grid-template-columns: repeat(auto-fill, minmax(7.6rem, 1fr));
+  gap: 10px;
+}
+
+.tile {
+  display: grid;
+  grid-template-rows: auto 1fr auto;
+  place-items: center;
+  gap: 4px;
+  padding: 8px 6px;
+  border: 1px solid var(--edge);
+  border-radius: 14px;
+  font-size: 0.82rem;
+  line-height: 1.2;
+  text-align: center;
+}
+
+.page .tile[aria-current="true"] {
+  border-color: var(--gold);
+}
+
+.thumbnail {
+  width: 78px;
+  height: 60px;
 }
 
 /* On a phone, the toy goes between the puzzle's name and the buttons. */

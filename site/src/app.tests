@@ -1,5 +1,5 @@
 import test_tabs { css, wait }
-import ./helpers { headline, open, status }
+import ./helpers { headline, open, play_out, status }
 
 with test_tabs
 
@@ -50,4 +50,29 @@ test "a walk waits while the tab is hidden" {
   tab.show()
   wait(400ms)
   expect status(tab) == "Down it goes…"
+}
+
+test "presses during a walk, and a key that's held down, don't spend nudges" {
+  tab = open("/?puzzle=three-ways-down")
+  tab.key_down("left")
+  tab.press("down")
+  tab.press("s")
+  tab.key_up("left")
+  expect headline(tab) == "1 nudge left"
+  expect status(tab) == "The spring took 2 steps, and rests at 6. Which way now?"
+
+  tab.visit("/?puzzle=perpetual-motion")
+  tab.key_down("down")
+  tab.click("Skip")
+  tab.key_repeat("down")
+  expect headline(tab) == "1 nudge left"
+}
+
+test "a player who runs out of nudges can undo one and win" {
+  tab = open("/?puzzle=three-ways-down")
+  play_out(tab, "<^v")
+  expect headline(tab) == "0 nudges left"
+  tab.click("Undo")
+  play_out(tab, "v")
+  expect headline(tab) == "You reached the flag!"
 }

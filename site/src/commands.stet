@@ -1,9 +1,11 @@
 // Everything that can be done from the keyboard.
 import widgets/shortcuts { Command }
+import ./journey
+import ./overlay
 import ./play
 import ./rules/grid { Direction }
 
-pub type Action = nudge(Direction) | skip | undo | start_over
+pub type Action = nudge(Direction) | skip | undo | start_over | go_on | puzzles
 
 pub const commands: List<Command<Action>> = [
   Command { id: :nudge(:up), label: "Nudge up", keys: "up" },
@@ -13,6 +15,8 @@ pub const commands: List<Command<Action>> = [
   Command { id: :skip, label: "Skip to the end of a walk", keys: "s" },
   Command { id: :undo, label: "Undo", keys: "z" },
   Command { id: :start_over, label: "Start over", keys: "r" },
+  Command { id: :go_on, label: "Next puzzle", keys: "n" },
+  Command { id: :puzzles, label: "All the puzzles", keys: "p" },
 ]
 
 var listener = shortcuts.Listener()
@@ -27,5 +31,7 @@ pub fn press(key: KeyEvent) {
     :skip => play.finish_walk()
     :undo => play.undo()
     :start_over => play.start_over()
+    :go_on => journey.go_on()
+    :puzzles => overlay.show(:puzzles)
   }
 }

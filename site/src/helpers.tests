@@ -1,5 +1,5 @@
 import test_tabs { BrowserTab, css, open_tab, wait }
-import ./rules/campaign { stages }
+import ./rules/campaign { directions, stages }
 import ./rules/grid { Spot }
 import ./scene/camera { Camera, Pixel, top_of }
 
@@ -29,4 +29,14 @@ pub fn pixel_of(
   camera = Camera.framing(stages[number - 1].puzzle.start.field, size.width, size.height)
   middle = camera.project(top_of(Spot { column, row }, F64(height)))
   Pixel { ..middle, x: middle.x + offset * camera.scale }
+}
+
+pub fn title(tab: BrowserTab) -> Text { tab.texts(css(".brief h2")).join("") }
+
+// Takes each nudge in `arrows`, such as "<v", and skips its walk.
+pub fn play_out(tab: BrowserTab, arrows: Str) {
+  for direction in directions(arrows) {
+    tab.press(direction.name)
+    tab.press("s")
+  }
 }

@@ -1,10 +1,19 @@
 // The words and the buttons beside the toy.
 import icons { Icon }
+import ./journey
+import ./picker { Medals }
 import ./play
+import ./rules/campaign
 import ./rules/grid { Direction }
 
 pub view Brief() {
   <section class="brief">
+    <p class="kicker">
+      if journey.position is some(index) {
+        <span>"Puzzle {index + 1} of {campaign.stages.size}"</span>
+      }
+      <Medals stage={play.stage}/>
+    </p>
     <h2>{play.stage.title}</h2>
     <p class="tip">{play.stage.tip}</p>
   </section>
@@ -32,18 +41,13 @@ view Nudges(left: Int, total: Int) {
 
 pub view Controls() {
   <section class="controls">
-    <div class="pad" role="group" aria-label="Nudge">
-      for direction in Direction.all {
-        <button
-          class="icon pad-{direction.name}"
-          class.primary={play.choices.has(direction)}
-          aria-label="Nudge {direction.name}"
-          on.click={play.nudge(direction)}
-        >
-          <Icon name={icons.arrow_up}/>
-        </button>
-      }
-    </div>
+    if play.is_won {
+      <button class="primary onward" autofocus on.click={journey.go_on()}>
+        <Icon name={icons.arrow_right}/>"Next puzzle"
+      </button>
+    } else {
+      <Pad/>
+    }
     <div class="tools">
       <button disabled={play.game.walks.is_empty()} on.click={play.undo()}>
         <Icon name={icons.undo_2}/>"Undo"
@@ -56,4 +60,20 @@ pub view Controls() {
       </button>
     </div>
   </section>
+}
+
+// A button that can't be used stays enabled, so that pressing it can say why.
+view Pad() {
+  <div class="pad" role="group" aria-label="Nudge">
+    for direction in Direction.all {
+      <button
+        class="icon pad-{direction.name}"
+        class.primary={play.choices.has(direction)}
+        aria-label="Nudge {direction.name}"
+        on.click={play.nudge(direction)}
+      >
+        <Icon name={icons.arrow_up}/>
+      </button>
+    }
+  </div>
 }

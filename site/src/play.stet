@@ -1,9 +1,11 @@
 // The game that's being played. A nudge changes the game at once, and its walk is then played back,
 // so leaving a walk half shown can never leave the game half changed.
 import ./commentary
+import ./progress
 import ./rules/campaign
 import ./rules/game { Game }
 import ./rules/grid { Direction, Spot }
+import ./rules/stage { Stage }
 import ./scene/motion { Playback, Stride }
 
 pub var stage = campaign.stages[0]
@@ -22,6 +24,11 @@ pub live status: Text = if @is_walking {
   "Down it goes…"
 } else {
   @remark else commentary.describe(@game)
+}
+
+pub fn begin(take next: Stage) {
+  @stage = next
+  start_over()
 }
 
 pub fn nudge(direction: Direction) {
@@ -57,7 +64,14 @@ fn settle() {
 }
 
 // Jumps to the end of the walk that's being shown.
-pub fn finish_walk() { @playback = none }
+pub fn finish_walk() {
+  shown = @playback.take() else return
+  match shown.walk.ending {
+    :at_flag => progress.add_flag(@stage.id)
+    :endless => progress.add_endless_walk(@stage.id)
+    :at_rest => return
+  }
+}
 
 task show_walk {
   run while @is_walking

@@ -1,0 +1,75 @@
+import test_tabs { css, role, wait }
+import ./helpers { headline, open, play_out, title }
+import ./rules/campaign { solutions }
+
+with test_tabs
+
+test "the whole campaign can be played from one puzzle to the next" {
+  set_time_limit(5m)
+  tab = open("/")
+  tab.resize(640, 480)
+  for index, (arrows, _) in solutions {
+    expect tab.texts(css(".kicker > span", showing: "Puzzle")) == ["Puzzle {index + 1} of 18"]
+    play_out(tab, arrows)
+    expect tab.is_focused("Next puzzle")
+    tab.press("enter")
+  }
+
+  expect tab.is_visible("18 of 18 flags reached")
+}
+
+test "a flag counts once, and the next visit begins at the first puzzle that's left" {
+  tab = open("/")
+  play_out(tab, ">")
+  tab.click("Start over")
+  play_out(tab, ">")
+  tab.visit("/")
+  expect title(tab) == "Three Ways Down"
+  tab.click("Puzzles")
+  expect tab.is_visible("1 of 18 flags reached") and tab.count(css(".tile .earned")) == 1
+}
+
+test "flags that are won in two tabs are both kept" {
+  (first, second) = (open("/"), open("/?puzzle=three-ways-down"))
+  play_out(first, ">")
+  play_out(second, "<v")
+  expect title(first) == "One Good Push"
+  first.click("Puzzles")
+  expect first.is_visible("2 of 18 flags reached")
+}
+
+test "leaving in the middle of a winning walk gives neither puzzle a flag" {
+  tab = open("/")
+  tab.press("right")
+  tab.click("Puzzles")
+  tab.click(css(".tile", showing: "Hairpin"))
+  wait(5s)
+  expect title(tab) == "Hairpin" and headline(tab) == "2 nudges left"
+  tab.press("p")
+  expect tab.is_visible("0 of 18 flags reached")
+}
+
+test "Back returns to the puzzle before, even if that has been won since" {
+  tab = open("/")
+  play_out(tab, ">")
+  tab.click("Next puzzle")
+  expect tab.address() == "/?puzzle=three-ways-down"
+  tab.back()
+  expect title(tab) == "One Good Push"
+}
+
+test "arrow keys do nothing behind a dialog, and choosing the open puzzle keeps its game" {
+  tab = open("/?puzzle=three-ways-down")
+  play_out(tab, "<")
+  tab.click("Puzzles")
+  tab.press("down")
+  tab.click(css(".tile", showing: "Three Ways Down"))
+  expect headline(tab) == "1 nudge left" and not tab.is_visible(role(:dialog))
+}
+
+test "a bad link and damaged progress still give a puzzle" {
+  tab = open("/")
+  tab.store(:local, "spring-progress", "[nonsense")
+  tab.visit("/?puzzle=nowhere")
+  expect title(tab) == "One Good Push"
+}
