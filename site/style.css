@@ -228,7 +228,16 @@ main {
 .tools {
   display: grid;
   flex: 1;
+  grid-template: 65px 65px / 1fr 1fr;
   gap: 8px;
+}
+
+.tools button {
+  flex-direction: column;
+  gap: 4px;
+  height: 100%;
+  padding: 0;
+  font-size: 0.85rem;
 }
 
 /* The dialogs */

@@ -76,3 +76,14 @@ test "a player who runs out of nudges can undo one and win" {
   play_out(tab, "v")
   expect headline(tab) == "You reached the flag!"
 }
+
+test "a hint gives the next nudge, or says how far to go back" {
+  tab = open("/?puzzle=three-ways-down")
+  tab.click("Hint")
+  expect status(tab) == "Try nudging left." and headline(tab) == "2 nudges left"
+  play_out(tab, "v<")
+  tab.press("h")
+  expect status(tab) == "You can't reach the flag from here. Undo 2 nudges, and try another way."
+  tab.click("Undo")
+  expect status(tab) == "The spring took 1 step, and rests at 2. Which way now?"
+}

@@ -5,7 +5,7 @@ import ./overlay
 import ./play
 import ./rules/grid { Direction }
 
-pub type Action = nudge(Direction) | skip | undo | start_over | go_on | puzzles
+pub type Action = nudge(Direction) | skip | hint | undo | start_over | go_on | puzzles
 
 pub const commands: List<Command<Action>> = [
   Command { id: :nudge(:up), label: "Nudge up", keys: "up" },
@@ -13,6 +13,7 @@ pub const commands: List<Command<Action>> = [
   Command { id: :nudge(:left), label: "Nudge left", keys: "left" },
   Command { id: :nudge(:right), label: "Nudge right", keys: "right" },
   Command { id: :skip, label: "Skip to the end of a walk", keys: "s" },
+  Command { id: :hint, label: "Hint", keys: "h" },
   Command { id: :undo, label: "Undo", keys: "z" },
   Command { id: :start_over, label: "Start over", keys: "r" },
   Command { id: :go_on, label: "Next puzzle", keys: "n" },
@@ -29,6 +30,7 @@ pub fn press(key: KeyEvent) {
   match chosen {
     :nudge(direction) => play.nudge(direction)
     :skip => play.finish_walk()
+    :hint => play.ask_for_hint()
     :undo => play.undo()
     :start_over => play.start_over()
     :go_on => journey.go_on()

@@ -2,6 +2,7 @@
 import ./rules/field { Field, Step }
 import ./rules/game { Game }
 import ./rules/grid { Spot }
+import ./rules/hint { Hint }
 import ./rules/walk { Board }
 
 pub fn describe(game: Game) -> Text {
@@ -29,6 +30,11 @@ fn describe_win(game: Game) -> Text {
   head_start = game.puzzle.start.field.steps[game.puzzle.flag].height - game.puzzle.start.height()
   levels = head_start.with_noun("level", "levels")
   "It took {steps}, every one of them down, to reach a flag that began {levels} higher."
+}
+
+pub fn describe_hint(hint: Hint) -> Text {
+  if hint.undo_count == 0 { return "Try nudging {hint.direction.name}." }
+  "You can't reach the flag from here. Undo {hint.undo_count.with_noun("nudge", "nudges")}, and try another way."
 }
 
 // Why the spring can't take the step ahead of it.

@@ -55,6 +55,9 @@ pub view Controls() {
       <button disabled={play.game.walks.is_empty()} on.click={play.start_over()}>
         <Icon name={icons.rotate_ccw}/>"Start over"
       </button>
+      <button disabled={play.is_walking or play.is_won} on.click={play.ask_for_hint()}>
+        <Icon name={icons.lightbulb}/>"Hint"
+      </button>
       <button disabled={not play.is_walking} on.click={play.finish_walk()}>
         <Icon name={icons.fast_forward}/>"Skip"
       </button>

@@ -5,6 +5,7 @@ import ./progress
 import ./rules/campaign
 import ./rules/game { Game }
 import ./rules/grid { Direction, Spot }
+import ./rules/hint { hint_for }
 import ./rules/stage { Stage }
 import ./scene/motion { Playback, Stride }
 
@@ -46,6 +47,11 @@ pub fn nudge(direction: Direction) {
 pub fn way_to(spot: Spot) -> Direction? {
   spring = @game.board().spring
   Direction.all.first_where(direction => spring.toward(direction) == spot)
+}
+
+pub fn ask_for_hint() {
+  if @is_walking { return }
+  @remark = commentary.describe_hint(hint_for(@game) else return)
 }
 
 pub fn undo() {
