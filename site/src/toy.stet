@@ -5,24 +5,22 @@ import ./play
 import ./rules/grid { Spot }
 import ./scene/brush { Brush }
 import ./scene/camera { Camera, Pixel }
+import ./scene/marks { is_on_invitation }
 import ./scene/scene { Scene }
 
 // The step that the mouse is over, or that a finger last touched.
 var pointed_at: Spot? = none
 
-live inspected: Spot? = if @pointed_at is some(spot)
-    and not play.is_walking
-    and play.game.board().field.steps.has(spot) {
-  spot
-} else {
-  none
-}
+// The puzzle may have changed since, and the new one may have a gap there.
+live is_on_step = @pointed_at is some(spot) and play.game.board().field.steps.has(spot)
+live inspected: Spot? = if @is_on_step and not play.is_walking { @pointed_at } else { none }
 
 live is_on_choice =
   @inspected is some(spot) and play.way_to(spot) is some(way) and play.choices.has(way)
 
 pub view Toy() {
-  <div class="toy">
+  // The arrow keys and the buttons do whatever a click here does.
+  <div class="toy" role="presentation" on.click={choose(spot_under(event))}>
     <canvas
       role="img"
       aria-label={commentary.describe_board(play.game.board(), play.stage.puzzle.flag)}
@@ -30,7 +28,6 @@ pub view Toy() {
       on.mount={await keep_painting(element)}
       on.pointermove={if not event.touch { @pointed_at = spot_under(event) }}
       on.pointerleave={if not event.touch { @pointed_at = none }}
-      on.click={choose(spot_under(event))}
     ></canvas>
     if @inspected is some(spot) {
       <p class="caption">{commentary.describe_step(play.game.board().field, spot)}</p>
@@ -40,7 +37,13 @@ pub view Toy() {
 
 fn spot_under(event: PointerEvent) -> Spot? {
   pixel = Pixel { x: event.x, y: event.y }
-  camera_for(event.width, event.height).spot_at(play.game.board().field, pixel)
+  camera = camera_for(event.width, event.height)
+  if play.choices.first_where(way => is_on_invitation(camera, play.stride, way, pixel))
+      is some(way) {
+    return play.game.board().spring.toward(way)
+  }
+
+  camera.spot_at(play.game.board().field, pixel)
 }
 
 // Choosing a step next to the spring nudges it that way. Any other step just shows its partner.

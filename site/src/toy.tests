@@ -70,3 +70,12 @@ test "a screen reader is told the whole board" {
   expect label.starts_with("The spring is in row 2, column 1. The flag is in row 2, column 6.")
   expect label.contains("In row 1, column 3, blue piston at 2.")
 }
+
+test "clicking the arrow between the spring and a step nudges it too" {
+  tab = open("/")
+  arrow = pixel_of(tab, 1, 1, 1, 1, offset: -0.5)
+  tab.point_at(css("canvas"), arrow.x, arrow.y)
+  tab.pointer_down()
+  tab.pointer_up()
+  expect status(tab) == "Down it goes…"
+}

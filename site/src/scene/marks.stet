@@ -3,7 +3,7 @@ import math { pi }
 import ../rules/field { Step }
 import ../rules/grid { Direction, Spot }
 import ./brush { Brush }
-import ./camera { Place, step_radius, top_of }
+import ./camera { Camera, Pixel, Place, step_radius, top_of }
 import ./motion { Stride }
 import ./paint { gold, ink, paint_for }
 import ./steps { angle_of, rim }
@@ -12,20 +12,26 @@ pub fn draw_halo(brush: Brush, top: Place, step: Step, color: Str) {
   brush.line(rim(top, step.arrow, radius: step_radius + 0.04), color, 0.045, is_closed: true)
 }
 
-// A bobbing arrow from the spring to a step that it can be nudged onto.
+// An invitation is a bobbing arrow, from the spring to a step that it can be nudged onto.
 pub fn draw_invitation(brush: Brush, stride: Stride, direction: Direction, seconds: F64) {
-  from = stride.before.spring
-  to = from.toward(direction)
-  share = 0.53 + 0.03 * (seconds * 4.5).sin()
-  middle = top_of(from, stride.height_at(from)).toward(top_of(to, stride.height_at(to)), share)
+  angle = angle_of(direction)
+  middle = invitation_place(stride, direction).around(angle, 0.03 * (seconds * 4.5).sin())
   brush.dot(middle, 0.135, ink)
   brush.dot(middle, 0.115, gold.css())
+  (left, right) = (middle.around(angle - 2.0, 0.065), middle.around(angle + 2.0, 0.065))
+  brush.line([left, middle.around(angle, 0.055), right], ink, 0.035)
+}
 
-  angle = angle_of(direction)
-  barbs = [-2.0, 0.0, 2.0].map(
-    turn => middle.around(angle + turn, if turn == 0.0 { 0.055 } else { 0.065 })
-  )
-  brush.line(barbs, ink, 0.035)
+pub fn is_on_invitation(camera: Camera, stride: Stride, direction: Direction, pixel: Pixel) -> Bool {
+  middle = camera.project(invitation_place(stride, direction))
+  (pixel.x - middle.x).hypot(pixel.y - middle.y) <= 0.2 * camera.scale
+}
+
+// One that leads away from the player has to go further, to clear the top of the spring.
+fn invitation_place(stride: Stride, direction: Direction) -> Place {
+  (from, to) = (stride.before.spring, stride.before.spring.toward(direction))
+  share = if direction == :up { 0.7 } else { 0.52 }
+  top_of(from, stride.height_at(from)).toward(top_of(to, stride.height_at(to)), share)
 }
 
 // A string of beads that joins a piston to its partner.
