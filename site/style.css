@@ -151,7 +151,7 @@ main {
   transition: border-color 0.4s, background 0.4s;
 }
 
-.report.won {
+.report.cheering {
   border-color: var(--gold);
   background: rgb(255 211 107 / 0.12);
 }

@@ -10,7 +10,7 @@ pub fn describe(game: Game) -> Text {
   walk = game.walks.last() else return "Nudge the spring onto a step that's one level lower."
   steps = walk.step_count().with_noun("step", "steps")
   if walk.ending == :endless {
-    return "After {steps}, the very same board came round again. {outlook(game)}"
+    return "An endless walk! The same board came back after {steps}. {outlook(game)}"
   }
 
   "The spring took {steps}, and rests at {game.board().height()}. {outlook(game)}"

@@ -20,7 +20,7 @@ pub view Brief() {
 }
 
 pub view Report() {
-  <section class="report" class.won={play.is_won}>
+  <section class="report" class.cheering={play.is_won or play.is_endless}>
     if play.is_won {
       <h3><Icon name={icons.flag}/>"You reached the flag!"</h3>
     } else {

@@ -7,17 +7,20 @@ import ./rules/game { Game }
 import ./rules/grid { Direction, Spot }
 import ./rules/hint { hint_for }
 import ./rules/stage { Stage }
+import ./scene/celebration { Celebration }
 import ./scene/motion { Playback, Stride }
 
 pub var stage = campaign.stages[0]
 pub var game = Game(campaign.stages[0].puzzle)
 pub var playback: Playback? = none
+pub var celebration: Celebration? = none
 
 // An answer to the last thing that the player tried, if that didn't change the game.
 var remark: Text? = none
 
 pub live is_walking = @playback is not none
 pub live is_won = not @is_walking and @game.is_won()
+pub live is_endless = not @is_walking and @game.walks.last()?.ending == :endless
 pub live choices: List<Direction> = if @is_walking { [] } else { @game.choices() }
 pub live stride = @playback?.stride() else Stride.standing(@game.board())
 
@@ -39,7 +42,7 @@ pub fn nudge(direction: Direction) {
     return
   }
 
-  @remark = none
+  settle()
   @playback = @game.walks.last().map(walk => Playback(walk))
 }
 
@@ -66,6 +69,7 @@ pub fn start_over() {
 
 fn settle() {
   @playback = none
+  @celebration = none
   @remark = none
 }
 
@@ -77,23 +81,33 @@ pub fn finish_walk() {
     :endless => progress.add_endless_walk(@stage.id)
     :at_rest => return
   }
+
+  @celebration = Celebration { walk: shown.walk }
 }
 
-task show_walk {
-  run while @is_walking
+task animate {
+  run while @is_walking or @celebration is not none
 
   var last_frame = await Window.next_frame()
   loop {
     now = await Window.next_frame()
 
     // A hidden tab gets no frames, and the walk should wait for its player to come back.
-    advance(min(now - last_frame, 250.0) / 1000.0)
+    seconds = min(now - last_frame, 250.0) / 1000.0
+    advance_celebration(seconds)
+    advance_walk(seconds)
     last_frame = now
   }
 }
 
-fn advance(seconds: F64) {
+fn advance_walk(seconds: F64) {
   var shown = @playback else return
   shown.advance(seconds)
   if shown.is_over() { finish_walk() } else { @playback = shown }
+}
+
+fn advance_celebration(seconds: F64) {
+  var shown = @celebration else return
+  shown.seconds += seconds
+  @celebration = if shown.is_over() { none } else { shown }
 }

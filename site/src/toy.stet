@@ -67,13 +67,16 @@ fn camera_for(width: F64, height: F64) -> Camera {
   Camera.framing(play.stage.puzzle.start.field, width, height)
 }
 
+// For someone who has asked for less motion, nothing moves but the walk itself.
 fn scene(seconds: F64) -> Scene {
+  is_calm = Window.matches_media("(prefers-reduced-motion: reduce)")
   Scene {
     stride: play.stride,
     flag: play.stage.puzzle.flag,
     choices: play.choices,
     inspected: @inspected,
-    seconds,
+    celebration: if is_calm { none } else { play.celebration },
+    seconds: if is_calm { 0.0 } else { seconds },
   }
 }
 

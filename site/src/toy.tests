@@ -1,5 +1,5 @@
-import test_tabs { BrowserTab, css, role, wait }
-import ./helpers { headline, open, pixel_of, status }
+import test_tabs { BrowserTab, TestColor, becomes_true, css, role, wait }
+import ./helpers { headline, open, pixel_of, play_out, status }
 
 with test_tabs
 
@@ -78,4 +78,31 @@ test "clicking the arrow between the spring and a step nudges it too" {
   tab.pointer_down()
   tab.pointer_up()
   expect status(tab) == "Down it goes…"
+}
+
+// A sample of the colors on a line across the middle of the canvas.
+fn cross_section(tab: BrowserTab) -> List<TestColor> {
+  size = tab.bounding_box(css("canvas"))
+  List.filled_by(
+    24,
+    i => tab.color_at(css("canvas"), size.width * F64(i + 8) / 40.0, size.height * 0.62),
+  )
+}
+
+test "an endless walk is stopped and cheered, and play goes on from there" {
+  set_time_limit(2m)
+  tab = open("/?puzzle=perpetual-motion")
+  expect tab.is_visible(role(:img, "Endless walk still to find"))
+  tab.press("down")
+  expect becomes_true(10s, () => status(tab) != "Down it goes…")
+  expect status(tab) == "An endless walk! The same board came back after 7 steps. Which way now?"
+  expect tab.is_visible(role(:img, "Endless walk found"))
+  wait(1s)
+  cheering = cross_section(tab)
+  wait(4s)
+  settled = cross_section(tab)
+  wait(600ms)
+  expect cheering != settled and cross_section(tab) == settled
+  play_out(tab, ">")
+  expect headline(tab) == "You reached the flag!"
 }

@@ -49,6 +49,12 @@ pub fn Walk.direction(self) -> Direction { @boards[0].heading }
 
 pub fn Walk.last(self) -> Board { @boards[@boards.size - 1] }
 
+// The spots that an endless walk would go round for ever. It's empty for any other walk.
+pub fn Walk.lap(self) -> List<Spot> {
+  first = @boards.find(@last()) else panic("a walk has its own last board")
+  @boards[first..@step_count()].map(board => board.spring)
+}
+
 pub fn walk_from(start: Board, flag: Spot) -> Walk {
   spec boards = result.boards
   spec last = boards.size - 1

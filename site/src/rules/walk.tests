@@ -57,4 +57,6 @@ test "a walk that comes back to an identical board is stopped as endless" {
 test "the board that comes back needn't be the first" {
   walk = walk_on("3S 2 1r> 5b 3gv\n. . 2b^ 4g 6r<", :right)
   expect heights(walk) == [3, 2, 6, 4, 2, 6, 4, 2, 6] and walk.ending == :endless
+  expect walk.lap().map(spot => (spot.column, spot.row))
+    == [(2, 0), (3, 0), (4, 0), (4, 1), (3, 1), (2, 1)]
 }

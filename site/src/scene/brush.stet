@@ -18,6 +18,8 @@ pub fn circle(middle: Place, radius: F64) -> List<Place> {
   outline(middle, _ => radius, points: 32)
 }
 
+pub fn Brush.set_opacity(self, opacity: F64) { @pen.global_alpha = opacity }
+
 fn Brush.trace(self, places: [Place]) {
   @pen.begin_path()
   for place in places {

@@ -70,10 +70,10 @@ pub fn Camera.project(self, place: Place) -> Pixel {
   Pixel { x: @origin.x + across * @scale, y: @origin.y + down * @scale }
 }
 
-// A camera that shows the whole field in a picture of this size, with headroom for the spring.
+// A camera that shows the whole field in a picture of this size, with headroom for the flag.
 pub fn Camera.framing(field: Field, width: F64, height: F64) -> Camera {
   extremes = base_corners(field).map(corner => corner.raised(-0.3))
-    + field.steps.keys().map(spot => top_of(spot, F64(highest)).raised(0.75))
+    + field.steps.keys().map(spot => top_of(spot, F64(highest)).raised(1.15))
   var low = Pixel { x: F64.infinity(), y: F64.infinity() }
   var high = Pixel { x: -F64.infinity(), y: -F64.infinity() }
   for place in extremes {

@@ -16,7 +16,8 @@ test "every puzzle fits in a wide picture and in a tall one" {
   for stage in stages {
     field = stage.puzzle.start.field
     camera = Camera.framing(field, width, height)
-    for place in base_corners(field) + field.steps.keys().map(spot => top_of(spot, 7.0)) {
+    for place in base_corners(field)
+        + field.steps.keys().map(spot => top_of(spot, 6.0).raised(1.0)) {
       pixel = camera.project(place)
       expect 0.0 < pixel.x < width and 0.0 < pixel.y < height
     }

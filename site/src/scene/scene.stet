@@ -3,9 +3,11 @@ import ../rules/grid { Direction, Spot }
 import ./base { draw_base, draw_surge }
 import ./brush { Brush }
 import ./camera { top_of }
+import ./celebration { Celebration }
 import ./flag { draw_flag }
 import ./marks { draw_halo, draw_invitation, draw_link }
 import ./motion { Stride }
+import ./paint { gold }
 import ./spring { draw_spring, draw_spring_height }
 import ./steps { draw_step }
 
@@ -15,6 +17,7 @@ pub data Scene {
   choices: List<Direction>,
   // The step that the player is pointing at.
   inspected: Spot?,
+  celebration: Celebration?,
   // A clock for the things that move by themselves.
   seconds: F64,
 }
@@ -34,12 +37,14 @@ pub fn Scene.draw(self, brush: Brush) {
 
   for direction in @choices { draw_invitation(brush, @stride, direction, @seconds) }
   if @inspected is some(spot) { draw_link(brush, @stride, spot) }
+  if @celebration is some(celebration) { celebration.draw(brush) }
 }
 
 fn Scene.draw_spot(self, brush: Brush, spot: Spot) {
   step = @stride.before.field.steps[spot]
   height = @stride.height_at(spot)
   draw_step(brush, spot, step, height)
+  if spot == @flag { draw_halo(brush, top_of(spot, height), step, gold.css()) }
   if @is_linked(@inspected, spot) {
     draw_halo(brush, top_of(spot, height), step, "white")
   } else if @is_linked(@stride.after.spring, spot) {
