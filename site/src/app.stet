@@ -4,6 +4,7 @@ import ./commands
 import ./overlay
 import ./panel { Brief, Controls, Report }
 import ./picker { Picker }
+import ./sound
 import ./toy { Toy }
 
 view Page() {
@@ -23,6 +24,15 @@ view Page() {
 view Header() {
   <header>
     <h1>"The Spring That Keeps Descending"</h1>
+    <button
+      class="ghost icon"
+      aria-label="Sound"
+      data-tip="Sound"
+      aria-pressed={sound.is_on}
+      on.click={sound.toggle()}
+    >
+      <Icon name={if sound.is_on { icons.volume_2 } else { icons.volume_x }}/>
+    </button>
     <button aria-label="Puzzles" on.click={overlay.show(:puzzles)}>
       <Icon name={icons.layout_grid}/><span class="wide-only">"Puzzles"</span>
     </button>

@@ -87,3 +87,13 @@ test "a hint gives the next nudge, or says how far to go back" {
   tab.click("Undo")
   expect status(tab) == "The spring took 1 step, and rests at 2. Which way now?"
 }
+
+test "the sound stays off once it has been turned off" {
+  tab = open("/")
+  expect tab.attribute("Sound", "aria-pressed") == "true"
+  tab.click("Sound")
+  tab.reload()
+  expect tab.attribute("Sound", "aria-pressed") == "false"
+  tab.press("m")
+  expect tab.attribute("Sound", "aria-pressed") == "true"
+}

@@ -4,8 +4,9 @@ import ./journey
 import ./overlay
 import ./play
 import ./rules/grid { Direction }
+import ./sound
 
-pub type Action = nudge(Direction) | skip | hint | undo | start_over | go_on | puzzles
+pub type Action = nudge(Direction) | skip | hint | undo | start_over | go_on | puzzles | sound
 
 pub const commands: List<Command<Action>> = [
   Command { id: :nudge(:up), label: "Nudge up", keys: "up" },
@@ -18,6 +19,7 @@ pub const commands: List<Command<Action>> = [
   Command { id: :start_over, label: "Start over", keys: "r" },
   Command { id: :go_on, label: "Next puzzle", keys: "n" },
   Command { id: :puzzles, label: "All the puzzles", keys: "p" },
+  Command { id: :sound, label: "Sound on or off", keys: "m" },
 ]
 
 var listener = shortcuts.Listener()
@@ -35,5 +37,6 @@ pub fn press(key: KeyEvent) {
     :start_over => play.start_over()
     :go_on => journey.go_on()
     :puzzles => overlay.show(:puzzles)
+    :sound => sound.toggle()
   }
 }

@@ -9,6 +9,7 @@ import ./rules/hint { hint_for }
 import ./rules/stage { Stage }
 import ./scene/celebration { Celebration }
 import ./scene/motion { Playback, Stride }
+import ./sound
 
 pub var stage = campaign.stages[0]
 pub var game = Game(campaign.stages[0].puzzle)
@@ -37,7 +38,9 @@ pub fn begin(take next: Stage) {
 
 pub fn nudge(direction: Direction) {
   if @is_walking or @game.is_won() or @game.nudges_left() == 0 { return }
+  sound.wake()
   if not @game.nudge(direction) {
+    sound.refuse()
     @remark = commentary.explain_refusal(@game.board().facing(direction))
     return
   }
@@ -82,6 +85,7 @@ pub fn finish_walk() {
     :at_rest => return
   }
 
+  sound.cheer(shown.walk.ending)
   @celebration = Celebration { walk: shown.walk }
 }
 
@@ -102,7 +106,13 @@ task animate {
 
 fn advance_walk(seconds: F64) {
   var shown = @playback else return
-  shown.advance(seconds)
+  for cue in shown.advance(seconds) {
+    match cue {
+      :landing(height) => sound.land(height)
+      :rebound => sound.rebound()
+    }
+  }
+
   if shown.is_over() { finish_walk() } else { @playback = shown }
 }
 

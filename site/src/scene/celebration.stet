@@ -65,8 +65,9 @@ fn draw_confetti(brush: Brush, from: Place, seconds: F64) {
     place = from.around(tau * rng.float(), 2.0 * rng.float().sqrt() * burst)
       .raised((0.5 + 1.5 * rng.float()) * burst - 0.55 * seconds)
     spin = tau * rng.float() + seconds * (3.0 + 6.0 * rng.float())
-    scrap = [0.0, 0.9, pi, pi + 0.9].map(corner =>
-      place.around(spin + corner, 0.055).raised(0.05 * (1.7 * spin + corner).sin()))
+    scrap = [0.0, 0.9, pi, pi + 0.9].map(
+      corner => place.around(spin + corner, 0.055).raised(0.05 * (1.7 * spin + corner).sin())
+    )
     brush.fill(scrap, rainbow(rng.float()).css())
   }
 }

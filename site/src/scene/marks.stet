@@ -22,7 +22,12 @@ pub fn draw_invitation(brush: Brush, stride: Stride, direction: Direction, secon
   brush.line([left, middle.around(angle, 0.055), right], ink, 0.035)
 }
 
-pub fn is_on_invitation(camera: Camera, stride: Stride, direction: Direction, pixel: Pixel) -> Bool {
+pub fn is_on_invitation(
+  camera: Camera,
+  stride: Stride,
+  direction: Direction,
+  pixel: Pixel,
+) -> Bool {
   middle = camera.project(invitation_place(stride, direction))
   (pixel.x - middle.x).hypot(pixel.y - middle.y) <= 0.2 * camera.scale
 }

@@ -1,6 +1,6 @@
 // Fills in the moments between one board of a walk and the next.
 import math { pi }
-import ../rules/field { highest, lowest }
+import ../rules/field { Height, highest, lowest }
 import ../rules/grid { Spot }
 import ../rules/walk { Board, Walk }
 
@@ -14,6 +14,8 @@ pub data Stride { before: Board, after: Board, beat: F64 = 0.0 }
 pub fn Stride.standing(board: Board) -> Stride { Stride { before: board, after: board } }
 
 pub fn Stride.is_rebound(self) -> Bool { @after.height() > @before.height() }
+
+fn Stride.landing_height(self) -> Height { @before.field.steps[@after.spring].height }
 
 fn Stride.beats(self) -> F64 {
   if @is_rebound() { 1.0 + rebound_beats } else { 1.0 }
@@ -61,12 +63,24 @@ pub fn Playback.stride(self) -> Stride {
 }
 
 // The spring gathers pace, so that a long walk doesn't drag.
-pub fn Playback.seconds_per_beat(self) -> F64 { max(0.36, 0.62 - 0.035 * F64(@steps_done)) }
+fn Playback.seconds_per_beat(self) -> F64 { max(0.36, 0.62 - 0.035 * F64(@steps_done)) }
 
-pub fn Playback.advance(edit self, seconds: F64) {
-  @beat += seconds / @seconds_per_beat()
-  while not @is_over() and @beat >= @stride().beats() {
-    @beat -= @stride().beats()
+// Something that can be heard.
+pub type Cue = landing(Height) | rebound
+
+// Returns what has happened in that time.
+pub fn Playback.advance(edit self, seconds: F64) -> ignorable List<Cue> {
+  var cues = List<Cue>(), beat = @beat + seconds / @seconds_per_beat()
+  while not @is_over() {
+    stride = @stride()
+    if @beat < landing_beat <= beat { cues.push(:landing(stride.landing_height())) }
+    if stride.is_rebound() and @beat < 1.0 <= beat { cues.push(:rebound) }
+    if beat < stride.beats() { break }
+    beat -= stride.beats()
     @steps_done += 1
+    @beat = 0.0
   }
+
+  @beat = beat
+  cues
 }

@@ -35,3 +35,12 @@ test "a long pause between frames ends on the last board" {
   playback.advance(1000.0)
   expect playback.is_over() and playback.stride() == Stride.standing(long_walk().last())
 }
+
+test "each landing and each rebound is heard once, at any frame rate" {
+  puzzle = stages[0].puzzle
+  var playback = Playback(walk_from(puzzle.start, puzzle.flag)), cues = List<Cue>()
+  seconds = each(0.007, 0.25, 3.0)
+  while not playback.is_over() { cues.append(playback.advance(seconds)) }
+  expect cues
+    == [:landing(1), :rebound, :landing(5), :landing(3), :landing(1), :rebound, :landing(5)]
+}

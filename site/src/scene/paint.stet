@@ -27,4 +27,6 @@ pub table paint_for(color: Color) -> Paint {
 pub fn Paint.darker(self, by: F64) -> Paint { Paint { ..self, lightness: @lightness - by } }
 
 // The colors go once round the wheel as `share` goes from 0 to 1.
-pub fn rainbow(share: F64) -> Paint { Paint { hue: 360.0 * share, saturation: 100.0, lightness: 68.0 } }
+pub fn rainbow(share: F64) -> Paint {
+  Paint { hue: 360.0 * share, saturation: 100.0, lightness: 68.0 }
+}
