@@ -1,22 +1,23 @@
 // Which puzzle is open. The address decides, so that links and the Back button work.
 import router
+import time
 import ./overlay
 import ./play
 import ./progress
 import ./rules/campaign { stages }
+import ./rules/catalog
 import ./rules/stage { Stage }
 
 live wanted = router.query("puzzle")
 
+// This is none for a generated puzzle.
 pub live position = stages.find_where(stage => stage.id == play.stage.id)
 pub live flag_count = stages.count(stage => progress.has_flag(stage.id))
-
-live following: Stage? = stages.get((@position else stages.size) + 1)
 
 task follow_address {
   restart on @wanted
 
-  play.begin(stages.first_where(stage => stage.id == @wanted) else first_unsolved())
+  play.begin(catalog.find(@wanted else "") else first_unsolved())
 }
 
 fn first_unsolved() -> Stage {
@@ -31,7 +32,15 @@ pub fn go_to(id: Str) {
   router.push("?puzzle={id}")
 }
 
-// After the last puzzle, the player chooses what comes next.
+// Wild fields never run out. At the end of the campaign, the player chooses what comes next.
 pub fn go_on() {
-  if @following is some(stage) { go_to(stage.id) } else { overlay.show(:puzzles) }
+  index = @position else return go_to(any_wild_id())
+  if stages.get(index + 1) is some(stage) { go_to(stage.id) } else { overlay.show(:puzzles) }
+}
+
+pub fn any_wild_id() -> Text { catalog.wild_id(Random.below(100_000)) }
+
+// The day changes at the player's own midnight.
+pub fn todays_id() -> Text {
+  catalog.daily_id(time.date(Clock.now() + 1m * Window.utc_offset_minutes()))
 }

@@ -1,6 +1,7 @@
-import test_tabs { css, role, wait }
-import ./helpers { headline, open, play_out, title }
+import test_tabs { BrowserTab, css, open_blank_tab, open_tab, role, wait }
+import ./helpers { headline, open, play_out, status, title }
 import ./rules/campaign { solutions }
+import ./rules/grid { Direction }
 
 with test_tabs
 
@@ -72,4 +73,43 @@ test "a bad link and damaged progress still give a puzzle" {
   tab.store(:local, "spring-progress", "[nonsense")
   tab.visit("/?puzzle=nowhere")
   expect title(tab) == "One Good Push"
+}
+
+// Asks for a hint and takes it, until the flag is reached.
+fn follow_hints(tab: BrowserTab) {
+  while tab.is_enabled("Hint") {
+    tab.press("h")
+    direction = Direction.all.first_where(way => status(tab) == "Try nudging {way.name}.")
+    tab.press((direction else panic("the hint gave no direction")).name)
+    tab.press("s")
+  }
+}
+
+test "a wild field can be shared and won, and leads on to another" {
+  set_time_limit(2m)
+  tab = open("/")
+  tab.click("Puzzles")
+  tab.click("A wild field")
+  (name, board) = (title(tab), tab.name_of(css("canvas")))
+  friend = open_tab(tab.address(), browser: "friend")
+  expect title(friend) == name and friend.name_of(css("canvas")) == board
+  friend.close()
+
+  follow_hints(tab)
+  expect headline(tab) == "You reached the flag!"
+  tab.click("Next puzzle")
+  expect title(tab).starts_with("Wild Field") and title(tab) != name
+  tab.click("Puzzles")
+  expect tab.is_visible("0 of 18 flags reached")
+}
+
+// The tests' clock starts at 09:00 UTC on March 1, when it's still February in Hawaii.
+test "today's field goes by the player's own date" {
+  (zone, date) = each(("UTC", "2027-03-01"), ("Pacific/Honolulu", "2027-02-28"))
+  tab = open_blank_tab()
+  tab.set_time_zone(zone)
+  tab.visit("/")
+  tab.click("Puzzles")
+  tab.click("Today's field")
+  expect tab.address() == "/?puzzle=daily-{date}" and title(tab) == "The Daily Descent"
 }

@@ -11,6 +11,8 @@ pub view Brief() {
     <p class="kicker">
       if journey.position is some(index) {
         <span>"Puzzle {index + 1} of {campaign.stages.size}"</span>
+      } else {
+        <span>"Freshly grown"</span>
       }
       <Medals stage={play.stage}/>
     </p>

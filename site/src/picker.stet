@@ -31,6 +31,15 @@ pub view Picker(on.close) {
         }
       </div>
     }
+    <h3>"Freshly grown"</h3>
+    <div class="row">
+      <button on.click={choose(journey.todays_id())}>
+        <Icon name={icons.calendar_days}/>"Today's field"
+      </button>
+      <button on.click={choose(journey.any_wild_id())}>
+        <Icon name={icons.dices}/>"A wild field"
+      </button>
+    </div>
   </dialog.Dialog>
 }
 
