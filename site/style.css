@@ -42,6 +42,10 @@ button:not(.primary, :disabled):hover {
   padding: 16px 20px 0 32px;
 }
 
+.page > header .ghost:not(:hover) {
+  background: none;
+}
+
 h1 {
   margin: 0 auto 0 0;
   color: var(--gold);
@@ -268,6 +272,29 @@ dialog > header p {
   color: var(--soft);
 }
 
+.help {
+  width: min(50rem, 100vw - 24px);
+  max-width: none;
+}
+
+.help .columns {
+  --column-width: 14rem;
+  --gap: 32px;
+  margin-top: 16px;
+}
+
+.help ul {
+  display: grid;
+  gap: 12px;
+  margin: 0;
+  padding: 0;
+  list-style: none;
+}
+
+.help strong {
+  color: var(--gold);
+}
+
 .picker {
   width: min(58rem, 100vw - 24px);
   max-width: none;
@@ -299,6 +326,29 @@ dialog > header p {
 .thumbnail {
   width: 78px;
   height: 60px;
+}
+
+/* A phone that's held sideways has little height to spare. */
+@media (max-height: 480px) and (orientation: landscape) {
+  .page > header {
+    padding-top: 4px;
+  }
+
+  main {
+    grid-template: "brief toy" 1fr "report toy" auto "controls toy" auto / 19rem minmax(0, 1fr);
+    gap: 6px 16px;
+    padding-bottom: 8px;
+    font-size: 0.85rem;
+  }
+
+  .brief h2 {
+    margin: 0;
+    font-size: 1.2rem;
+  }
+
+  .report {
+    padding: 6px 12px;
+  }
 }
 
 /* On a phone, the toy goes between the puzzle's name and the buttons. */

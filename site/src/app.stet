@@ -1,6 +1,7 @@
 import icons { Icon }
 import widgets/tooltips
 import ./commands
+import ./help { Help }
 import ./overlay
 import ./panel { Brief, Controls, Report }
 import ./picker { Picker }
@@ -17,6 +18,7 @@ view Page() {
       <Controls/>
     </main>
     if overlay.shown == :puzzles { <Picker on.close={overlay.close()}/> }
+    if overlay.shown == :help { <Help on.close={overlay.close()}/> }
     <tooltips.Tooltips/>
   </div>
 }
@@ -32,6 +34,14 @@ view Header() {
       on.click={sound.toggle()}
     >
       <Icon name={if sound.is_on { icons.volume_2 } else { icons.volume_x }}/>
+    </button>
+    <button
+      class="ghost icon"
+      aria-label="How to play"
+      data-tip="How to play"
+      on.click={overlay.show(:help)}
+    >
+      <Icon name={icons.circle_question_mark}/>
     </button>
     <button aria-label="Puzzles" on.click={overlay.show(:puzzles)}>
       <Icon name={icons.layout_grid}/><span class="wide-only">"Puzzles"</span>

@@ -1,4 +1,4 @@
-import test_tabs { css, wait }
+import test_tabs { css, role, wait }
 import ./helpers { headline, open, play_out, status }
 
 with test_tabs
@@ -29,7 +29,7 @@ test "undoing in the middle of a walk stops it, and it doesn't go on to win" {
   tab.press("z")
   wait(5s)
   expect headline(tab) == "1 nudge left"
-  expect status(tab) == "Nudge the spring onto a step that's one level lower."
+  expect status(tab) == "Get to the flag. Nudge the spring onto a step that's one level lower."
 }
 
 test "a walk can be skipped, and the puzzle started over" {
@@ -96,4 +96,28 @@ test "the sound stays off once it has been turned off" {
   expect tab.attribute("Sound", "aria-pressed") == "false"
   tab.press("m")
   expect tab.attribute("Sound", "aria-pressed") == "true"
+}
+
+test "the rules open from the keyboard, and the game is as it was when they close" {
+  tab = open("/")
+  tab.press("?")
+  expect tab.has_text(role(:dialog), "Pairs add up to 7.") and tab.has_text(role(:dialog), "Hint")
+  tab.press("right")
+  tab.press("escape")
+  expect not tab.is_visible(role(:dialog)) and headline(tab) == "1 nudge left"
+}
+
+test "the toy and its buttons fit on a phone without scrolling" {
+  tab = open(each("/", "/?puzzle=ascending-and-descending"))
+  tab.resize(375, 720)
+  (toy, button) = (tab.bounding_box(css("canvas")), tab.bounding_box("Nudge down"))
+  expect not tab.overflows_horizontally(css("html"))
+  expect toy.height >= 240.0 and button.y + button.height <= 720.0
+}
+
+test "pressing things at random breaks nothing" {
+  set_time_limit(5m)
+  tab = open("/?puzzle=merry-go-round")
+  tab.set_frame_rate(1)
+  tab.run_random_steps(60)
 }

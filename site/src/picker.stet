@@ -2,6 +2,7 @@
 import icons { Icon }
 import widgets/dialog
 import ./journey
+import ./overlay { Heading }
 import ./play
 import ./progress
 import ./rules/campaign
@@ -16,13 +17,7 @@ pub view Picker(on.close) {
   }
 
   <dialog.Dialog class="picker" aria-label="Puzzles" on.close={on.close()}>
-    <header>
-      <h2>"Puzzles"</h2>
-      <p>"{journey.flag_count} of {campaign.stages.size} flags reached"</p>
-      <button class="ghost icon" aria-label="Close" on.click={on.close()}>
-        <Icon name={icons.x}/>
-      </button>
-    </header>
+    <Heading title="Puzzles" note="{journey.flag_count} of {campaign.stages.size} flags reached" on.close={on.close()}/>
     for chapter in campaign.chapters key chapter.title {
       <h3>{chapter.title}</h3>
       <div class="tiles">

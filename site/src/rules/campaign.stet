@@ -24,8 +24,8 @@ const first_steps: List<Stage> = [
   ),
   Stage.written(
     "Three Ways Down",
-    "Only one of these leads to a piston at 1. A gray stone never moves, so a stone at 1 is "
-      + "a dead end.",
+    "Only one of them gets the spring thrown back up. A gray stone never moves, so a stone at 1 "
+      + "is a dead end.",
     2,
     """
       5r   6b   2r

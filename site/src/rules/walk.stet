@@ -10,7 +10,7 @@ pub fn Board.underfoot(self) -> Step { @field.steps[@spring] }
 
 pub fn Board.height(self) -> Height { @underfoot().height }
 
-pub fn Board.facing(self, heading: Direction) -> Board { Board { ..self, heading } }
+pub fn Board.facing(self, heading: Direction) -> Board { Board { ..copy self, heading } }
 
 pub fn Board.ahead(self) -> Spot { @spring.toward(@heading) }
 
