@@ -6,7 +6,16 @@ import ./play
 import ./rules/grid { Direction }
 import ./sound
 
-pub type Action = nudge(Direction) | skip | hint | undo | start_over | go_on | puzzles | sound | help
+pub type Action =
+  | nudge(Direction)
+  | skip
+  | hint
+  | undo
+  | start_over
+  | go_on
+  | puzzles
+  | sound
+  | help
 
 pub const commands: List<Command<Action>> = [
   Command { id: :nudge(:up), label: "Nudge up", keys: "up" },

@@ -24,6 +24,7 @@ test "a flag counts once, and the next visit begins at the first puzzle that's l
   play_out(tab, ">")
   tab.click("Start over")
   play_out(tab, ">")
+  expect headline(tab) == "You reached the flag!"
   tab.visit("/")
   expect title(tab) == "Three Ways Down"
   tab.click("Puzzles")

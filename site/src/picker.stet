@@ -17,7 +17,11 @@ pub view Picker(on.close) {
   }
 
   <dialog.Dialog class="picker" aria-label="Puzzles" on.close={on.close()}>
-    <Heading title="Puzzles" note="{journey.flag_count} of {campaign.stages.size} flags reached" on.close={on.close()}/>
+    <Heading
+      title="Puzzles"
+      note="{journey.flag_count} of {campaign.stages.size} flags reached"
+      on.close={on.close()}
+    />
     for chapter in campaign.chapters key chapter.title {
       <h3>{chapter.title}</h3>
       <div class="tiles">

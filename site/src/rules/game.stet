@@ -23,7 +23,7 @@ pub fn Game.nudges_left(self) -> Int { @puzzle.nudges - @walks.size }
 
 pub fn Game.is_won(self) -> Bool { @board().spring == @puzzle.flag }
 
-pub fn Game.can_nudge(self, direction: Direction) -> Bool {
+fn Game.can_nudge(self, direction: Direction) -> Bool {
   not @is_won() and @nudges_left() > 0 and @board().facing(direction).can_step()
 }
 
@@ -32,10 +32,14 @@ pub fn Game.choices(self) -> List<Direction> { Direction.all.filter(way => @can_
 
 // Returns false, and costs nothing, if the spring can't go that way.
 pub fn Game.nudge(edit self, direction: Direction) -> Bool {
-  claim result == old @can_nudge(direction)
+  spec before = old @board()
+  claim result
+    == (before.spring != @puzzle.flag
+      and (old @walks).size < @puzzle.nudges
+      and before.facing(direction).next() is not none)
   claim identical(@puzzle, old @puzzle)
   claim if result {
-    identical(@walks, old @walks + [walk_from((old @board()).facing(direction), @puzzle.flag)])
+    identical(@walks, old @walks + [walk_from(before.facing(direction), @puzzle.flag)])
   } else {
     identical(self, old self)
   }

@@ -5,7 +5,8 @@ import ./walk { Board }
 
 pub type Puzzle { pub readonly start: Board, pub readonly flag: Spot, pub readonly nudges: Int }
   // The flag begins higher than the spring.
-  claim @start.field.steps.has(@flag) and @start.field.steps[@flag].height > @start.height()
+  claim @start.field.steps.has(@flag)
+  claim @start.field.steps[@flag].height > @start.field.steps[@start.spring].height
   claim @nudges >= 1
 
 pub fn Puzzle.of(take start: Board, flag: Spot, nudges: Int) -> Puzzle? {
