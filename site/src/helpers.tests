@@ -16,7 +16,7 @@ pub fn status(tab: BrowserTab) -> Text { tab.texts(css(".report p")).join("") }
 pub fn headline(tab: BrowserTab) -> Text { tab.texts(css(".report h3")).join("") }
 
 // Where on the canvas the top of a step would be, at the given height. `number` is the puzzle's,
-// and `offset` goes to the right of the step's middle.
+// and `offset` and `lift` go to the right of the step's middle and above it.
 pub fn pixel_of(
   tab: BrowserTab,
   number: Int,
@@ -24,10 +24,11 @@ pub fn pixel_of(
   row: Int,
   height: Int,
   offset: F64 = 0.0,
+  lift: F64 = 0.0,
 ) -> Pixel {
   size = tab.bounding_box(css("canvas"))
   camera = Camera.framing(stages[number - 1].puzzle.start.field, size.width, size.height)
-  middle = camera.project(top_of(Spot { column, row }, F64(height)))
+  middle = camera.project(top_of(Spot { column, row }, F64(height)).raised(lift))
   Pixel { ..middle, x: middle.x + offset * camera.scale }
 }
 

@@ -1,5 +1,6 @@
 import test_tabs { BrowserTab, TestColor, becomes_true, css, role, wait }
 import ./helpers { headline, open, pixel_of, play_out, status }
+import ./scene/camera { Pixel }
 
 with test_tabs
 
@@ -16,15 +17,20 @@ fn click_step(tab: BrowserTab, column: Int, row: Int, height: Int) {
 
 // The heights at which the canvas has the flat top of a piston of this color, near its right edge.
 fn painted_heights(tab: BrowserTab, column: Int, row: Int, color: (Int, Int, Int)) -> List<Int> {
-  [1, 2, 3, 4, 5, 6].filter(height => {
-    pixel = pixel_of(tab, 1, column, row, height, offset: 0.345)
-    seen = tab.color_at(css("canvas"), pixel.x, pixel.y)
-    (seen.r - color.0).abs() + (seen.g - color.1).abs() + (seen.b - color.2).abs() < 9
-  })
+  [1, 2, 3, 4, 5, 6].filter(
+    height => is_painted(tab, pixel_of(tab, 1, column, row, height, offset: 0.345), color)
+  )
+}
+
+fn is_painted(tab: BrowserTab, pixel: Pixel, color: (Int, Int, Int)) -> Bool {
+  seen = tab.color_at(css("canvas"), pixel.x, pixel.y)
+  (seen.r - color.0).abs() + (seen.g - color.1).abs() + (seen.b - color.2).abs() <= 3
 }
 
 const red = (243, 73, 84)
 const blue = (67, 134, 249)
+const gold = (255, 209, 82)
+const ink = (23, 26, 51)
 
 test "pistons are painted at their heights, before a walk and after it" {
   tab = open("/")
@@ -105,4 +111,31 @@ test "an endless walk is stopped and cheered, and play goes on from there" {
   expect cheering != settled and cross_section(tab) == settled
   play_out(tab, ">")
   expect headline(tab) == "You reached the flag!"
+}
+
+// The columns of the first puzzle's front row that have this color, at an offset from a height.
+fn columns_with(
+  tab: BrowserTab,
+  color: (Int, Int, Int),
+  heights: [Int],
+  offset: F64,
+  lift: F64,
+) -> List<Int> {
+  [0, 1, 2, 3, 4, 5].filter(
+    column => is_painted(
+      tab,
+      pixel_of(tab, 1, column, 1, heights[column], offset: offset, lift: lift),
+      color,
+    )
+  )
+}
+
+test "the spring is painted on its own step, and the flag's step has a golden ring" {
+  tab = open("/")
+  before = [2, 1, 5, 3, 1, 5]
+  expect columns_with(tab, ink, before, 0.16, 0.42) == [0]
+  expect columns_with(tab, gold, before, 0.41, 0.0) == [5]
+  play_out(tab, ">")
+  wait(5s)
+  expect columns_with(tab, ink, [2, 6, 4, 2, 6, 5], 0.16, 0.42) == [5]
 }

@@ -48,9 +48,14 @@ pub fn draw_step(brush: Brush, spot: Spot, step: Step, height: F64) {
     draw_stone(brush, spot, step)
   }
 
-  if step.arrow is some(direction) { draw_arrowhead(brush, top, direction) }
-  brush.label(top, "{height.round().to_int_clamped(lowest, highest)}", 0.25, ink)
+  if step.arrow is some(direction) { draw_arrow(brush, top, direction) }
+  brush.label(top, number_for(height), 0.25, ink)
 }
+
+// A rebounding piston goes a little past each end of its travel, but its number doesn't.
+fn number_for(height: F64) -> Text { "{height.round().to_int_clamped(lowest, highest)}" }
+
+expect [0.45, 1.0, 3.4, 3.6, 6.0, 6.6].map(number_for) == ["1", "1", "3", "4", "6", "6"]
 
 fn draw_rod(brush: Brush, spot: Spot, height: F64, color: Color) {
   paint = paint_for(color)
@@ -72,8 +77,13 @@ fn draw_stone(brush: Brush, spot: Spot, step: Step) {
   }
 }
 
-fn draw_arrowhead(brush: Brush, top: Place, direction: Direction) {
+fn draw_arrow(brush: Brush, top: Place, direction: Direction) {
   angle = angle_of(direction)
   barbs = [top.around(angle - 0.42, 0.32), top.around(angle, 0.44), top.around(angle + 0.42, 0.32)]
   brush.line(barbs, ink, 0.04)
+
+  // A tall step in front can hide the point, so the arrow has a tail as well.
+  back = angle + pi
+  feathers = [top.around(back - 0.3, 0.345), top.around(back, 0.255), top.around(back + 0.3, 0.345)]
+  brush.line(feathers, ink, 0.032)
 }
