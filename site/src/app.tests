@@ -121,3 +121,13 @@ test "pressing things at random breaks nothing" {
   tab.set_frame_rate(1)
   tab.run_random_steps(60)
 }
+
+test "the pips count the nudges, and the pad lights the ways that are open" {
+  tab = open("/?puzzle=three-ways-down")
+  expect tab.count(css(".pips i")) == 2 and tab.count(css(".pips .spent")) == 0
+  expect tab.count(css(".pad .primary")) == 3 and tab.count(css(".pad-right.primary")) == 0
+  tab.press("down")
+  expect tab.count(css(".pips .spent")) == 1 and tab.count(css(".pad .primary")) == 0
+  tab.press("s")
+  expect tab.name_of(css(".pad .primary")) == "Nudge left"
+}
