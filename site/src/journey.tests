@@ -1,6 +1,8 @@
 import test_tabs { BrowserTab, css, open_blank_tab, open_tab, role, wait }
+import ./commentary { describe_board }
 import ./helpers { headline, open, play_out, status, title }
 import ./rules/campaign { solutions }
+import ./rules/catalog
 import ./rules/grid { Direction }
 
 with test_tabs
@@ -29,6 +31,18 @@ test "a flag counts once, and the next visit begins at the first puzzle that's l
   expect title(tab) == "Three Ways Down"
   tab.click("Puzzles")
   expect tab.is_visible("1 of 18 flags reached") and tab.count(css(".tile .earned")) == 1
+}
+
+test "medals that were saved by the first release are still shown" {
+  tab = open_blank_tab()
+  saved = `{"flags":["one-good-push","seesaw"],"endless_walks":["waterfall"]}`
+  tab.store(:local, "spring-progress", saved)
+  tab.visit("/")
+  tab.click("Puzzles")
+  expect tab.is_visible("2 of 18 flags reached")
+  expect tab.texts(css(".tile:has([aria-label='Flag found']) strong"))
+    == ["One Good Push", "Seesaw"]
+  expect tab.texts(css(".tile:has([aria-label='Endless walk found']) strong")) == ["Waterfall"]
 }
 
 test "flags that are won in two tabs are both kept" {
@@ -102,6 +116,15 @@ test "a wild field can be shared and won, and leads on to another" {
   expect title(tab).starts_with("Wild Field") and title(tab) != name
   tab.click("Puzzles")
   expect tab.is_visible("0 of 18 flags reached")
+}
+
+// catalog.tests pins these fields as native code makes them, and a player gets the JavaScript's.
+test "a link opens the same field in the browser as in the tests" {
+  id = each("wild-0", "wild-9223372036854775807", "daily-2027-01-08")
+  puzzle = (catalog.find(id) else panic("{id} opens nothing")).puzzle
+  tab = open("/?puzzle={id}")
+  expect tab.name_of(css("canvas")) == describe_board(puzzle.start, puzzle.flag)
+  expect headline(tab) == "{puzzle.nudges} nudges left"
 }
 
 // The tests' clock starts at 09:00 UTC on March 1, when it's still February in Hawaii.
