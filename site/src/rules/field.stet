@@ -14,10 +14,18 @@ pub type Color = red | orange | yellow | green | cyan | blue | purple | magenta
 // spring that lands on it.
 pub data Step { height: Height, color: Color? = none, arrow: Direction? = none }
 
-pub fn Step.is_linked_to(self, other: Step) -> Bool { @color is not none and @color == other.color }
+pub fn Step.is_linked_to(self, other: Step) -> Bool {
+  claim result == any color: Color { @color == color and other.color == color }
+
+  @color is not none and @color == other.color
+}
 
 // A piston on the floor has no room to sink, so it rebounds to the top.
-pub fn Step.would_rebound(self) -> Bool { @color is not none and @height == lowest }
+pub fn Step.would_rebound(self) -> Bool {
+  claim result == (@height == 1 and @color is not none)
+
+  @color is not none and @height == lowest
+}
 
 pub type Field { pub readonly steps: Map<Spot, Step> }
   // Every piston has a partner.
@@ -37,6 +45,11 @@ pub type Field { pub readonly steps: Map<Spot, Step> }
 // Returns none unless the pistons make pairs that add up.
 pub fn Field.of(take steps: Map<Spot, Step>) -> Field? {
   claim if result is some(field) { field.steps == steps }
+  claim if result is none {
+    any spot, step in steps {
+      step.color is not none and not is_in_a_pair(steps, spot, step)
+    }
+  }
 
   for spot, step in steps {
     if step.color is none { continue }
@@ -53,7 +66,19 @@ pub fn Field.of(take steps: Map<Spot, Step>) -> Field? {
   Field { steps }
 }
 
+spec fn is_in_a_pair(steps: Map<Spot, Step>, spot: Spot, step: Step) -> Bool {
+  (any at, other in steps { at != spot and other.color == step.color })
+    and every at, other in steps {
+      if at != spot and other.color == step.color { step.height + other.height == 7 }
+    }
+}
+
 pub fn Field.partner_of(self, spot: Spot) -> Spot? {
+  claim (result is not none) == (@steps.has(spot) and @steps[spot].color is not none)
+  claim if result is some(partner) {
+    partner != spot and @steps.has(partner) and @steps[partner].color == @steps[spot].color
+  }
+
   step = try @steps.get(spot)
   for other_spot, other in @steps {
     if other_spot != spot and step.is_linked_to(other) { return other_spot }

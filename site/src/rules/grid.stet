@@ -11,6 +11,12 @@ pub data Spot { column: Int, row: Int }
 
 pub fn Spot.toward(self, direction: Direction) -> Spot {
   claim (result.column - @column).abs() + (result.row - @row).abs() == 1
+  claim match direction {
+    :up => result.row < @row
+    :right => result.column > @column
+    :down => result.row > @row
+    :left => result.column < @column
+  }
 
   Spot { column: @column + direction.columns, row: @row + direction.rows }
 }

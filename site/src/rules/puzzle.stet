@@ -10,6 +10,13 @@ pub type Puzzle { pub readonly start: Board, pub readonly flag: Spot, pub readon
   claim @nudges >= 1
 
 pub fn Puzzle.of(take start: Board, flag: Spot, nudges: Int) -> Puzzle? {
+  spec steps = (old start).field.steps
+  claim (result is not none)
+    == (nudges > 0 and steps.has(flag) and steps[flag].height > steps[start.spring].height)
+  claim if result is some(puzzle) {
+    identical(puzzle.start, start) and puzzle.flag == flag and puzzle.nudges == nudges
+  }
+
   flag_step = try start.field.steps.get(flag)
   if flag_step.height <= start.height() or nudges < 1 { return none }
   Puzzle { start, flag, nudges }

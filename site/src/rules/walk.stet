@@ -6,15 +6,38 @@ import ./grid { Direction, Spot }
 // Everything that decides what the spring does next.
 pub data Board { field: Field, spring: Spot, heading: Direction } where field.steps.has(spring)
 
-pub fn Board.underfoot(self) -> Step { @field.steps[@spring] }
+// The claims of the walk, the game and the solver are worded with these small helpers. So each has
+// a claim of its own, or a slip in one would change what those mean.
+pub fn Board.underfoot(self) -> Step {
+  claim @field.steps.get(@spring) == result
 
-pub fn Board.height(self) -> Height { @underfoot().height }
+  @field.steps[@spring]
+}
 
-pub fn Board.facing(self, heading: Direction) -> Board { Board { ..copy self, heading } }
+pub fn Board.height(self) -> Height {
+  claim result == @field.steps[@spring].height
 
-pub fn Board.ahead(self) -> Spot { @spring.toward(@heading) }
+  @underfoot().height
+}
+
+pub fn Board.facing(self, heading: Direction) -> Board {
+  claim result.heading == heading and result.spring == @spring and identical(result.field, @field)
+
+  Board { ..copy self, heading }
+}
+
+pub fn Board.ahead(self) -> Spot {
+  claim result.column - @spring.column == @heading.columns
+  claim result.row - @spring.row == @heading.rows
+
+  @spring.toward(@heading)
+}
 
 pub fn Board.can_step(self) -> Bool {
+  spec target = @spring.toward(@heading)
+  spec steps = @field.steps
+  claim result == (steps.has(target) and steps[@spring].height - steps[target].height == 1)
+
   @field.steps.get(@ahead()) is some(step) and step.height == @height() - 1
 }
 
@@ -43,11 +66,23 @@ pub type Ending = at_rest | at_flag | endless
 // The first board is the one that the walk began on, and each step adds another.
 pub data Walk { boards: List<Board>, ending: Ending } where not boards.is_empty()
 
-pub fn Walk.step_count(self) -> Int { @boards.size - 1 }
+pub fn Walk.step_count(self) -> Int {
+  claim result == @boards[1..].size
 
-pub fn Walk.direction(self) -> Direction { @boards[0].heading }
+  @boards.size - 1
+}
 
-pub fn Walk.last(self) -> Board { @boards[@boards.size - 1] }
+pub fn Walk.direction(self) -> Direction {
+  claim @boards.first()?.heading == result
+
+  @boards[0].heading
+}
+
+pub fn Walk.last(self) -> Board {
+  claim identical(@boards.last(), some(result))
+
+  @boards[@boards.size - 1]
+}
 
 // The spots that an endless walk would go round for ever. It's empty for any other walk.
 pub fn Walk.lap(self) -> List<Spot> {
