@@ -2,6 +2,7 @@
 import time
 import ./campaign
 import ./generator { generate }
+import ./solver { can_win }
 import ./stage { Stage }
 
 pub fn daily_id(date: time.Date) -> Text { "daily-{date}" }
@@ -14,14 +15,22 @@ pub fn find(id: Str) -> Stage? {
   campaign.stages.first_where(stage => stage.id == id)
 }
 
+spec fn can_be_won(stage: Stage) -> Bool {
+  can_win(stage.puzzle.start, stage.puzzle.flag, stage.puzzle.nudges)
+}
+
 // These seeds are negative, so that no wild field gives a daily one away.
 fn daily(date: time.Date) -> Stage? {
+  claim if result is some(stage) { can_be_won(stage) }
+
   seed = -((date.year * 100 + date.month) * 100 + date.day)
   tip = "Everyone gets the same field on {date}, and there's a new one each day."
   Stage(daily_id(date), "The Daily Descent", tip, try generate(seed))
 }
 
 fn wild(number: Int) -> Stage? {
+  claim if result is some(stage) { can_be_won(stage) }
+
   tip = "Nobody designed this one, but it can be won. Share the page's address to share the field."
   Stage(wild_id(number), "Wild Field {number}", tip, try generate(number))
 }

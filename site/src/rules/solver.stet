@@ -1,6 +1,6 @@
 // Searches through the nudges that are left, for hints and for judging puzzles.
 import ./grid { Direction, Spot }
-import ./walk { Board, walk_from }
+import ./walk { Board, Walk, walk_from }
 
 // Where a nudge leaves things, or none if the spring can't go that way.
 fn after_nudge(board: Board, direction: Direction, flag: Spot) -> Board? {
@@ -14,21 +14,21 @@ fn after_nudge(board: Board, direction: Direction, flag: Spot) -> Board? {
 }
 
 // Whether some way of spending at most `nudges` ends on the flag.
-spec fn can_win(board: Board, flag: Spot, nudges: Int) -> Bool {
+pub spec fn can_win(board: Board, flag: Spot, nudges: Int) -> Bool {
   if board.spring == flag { return true }
   nudges > 0 and any direction: Direction {
     after_nudge(board, direction, flag) is some(end) and can_win(end, flag, nudges - 1)
   }
 }
 
+// Whether this nudge can be taken, and leaves the flag within reach of the rest.
+pub spec fn leads_to_win(board: Board, direction: Direction, flag: Spot, nudges: Int) -> Bool {
+  nudges > 0 and after_nudge(board, direction, flag) is some(end) and can_win(end, flag, nudges - 1)
+}
+
 // A nudge after which the flag can still be reached, or none if there's no such nudge.
 pub fn winning_nudge(board: Board, flag: Spot, nudges: Int) -> Direction? {
-  claim if result is some(direction) {
-    nudges > 0
-      and after_nudge(board, direction, flag) is some(end)
-      and can_win(end, flag, nudges - 1)
-  }
-
+  claim if result is some(direction) { leads_to_win(board, direction, flag, nudges) }
   claim if result is none and board.spring != flag { not can_win(board, flag, nudges) }
 
   if nudges <= 0 { return none }
@@ -40,11 +40,32 @@ pub fn winning_nudge(board: Board, flag: Spot, nudges: Int) -> Direction? {
   none
 }
 
+// The walk that a nudge sets off, or none if the spring can't go that way or is already at the
+// flag.
+fn nudged_walk(board: Board, direction: Direction, flag: Spot) -> Walk? {
+  claim (result is none) == (board.spring == flag or not board.facing(direction).can_step())
+  claim if result is some(walk) { identical(walk, walk_from(board.facing(direction), flag)) }
+
+  walk = walk_from(board.facing(direction), flag)
+  if walk.step_count() > 0 { walk } else { none }
+}
+
 // Whether some way of spending at most `nudges` sets off an endless walk.
+pub spec fn hides_endless_walk(board: Board, flag: Spot, nudges: Int) -> Bool {
+  nudges > 0 and any direction: Direction {
+    nudged_walk(board, direction, flag) is some(walk)
+      and (walk.ending == :endless or hides_endless_walk(walk.last(), flag, nudges - 1))
+  }
+}
+
 pub fn can_walk_endlessly(board: Board, flag: Spot, nudges: Int) -> Bool {
-  nudges > 0 and Direction.all.any(direction => {
-    walk = walk_from(board.facing(direction), flag)
-    walk.ending == :endless
-      or (walk.step_count() > 0 and can_walk_endlessly(walk.last(), flag, nudges - 1))
-  })
+  claim result == hides_endless_walk(board, flag, nudges)
+
+  if nudges <= 0 { return false }
+  for direction in Direction.all {
+    walk = nudged_walk(board, direction, flag) else continue
+    if walk.ending == :endless or can_walk_endlessly(walk.last(), flag, nudges - 1) { return true }
+  }
+
+  false
 }

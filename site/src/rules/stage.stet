@@ -6,6 +6,12 @@ import ./solver
 pub data Stage { id: Text, title: Text, tip: Text, puzzle: Puzzle, has_endless_walk: Bool }
 
 pub fn Stage.new(id: Str, title: Str, tip: Str, take puzzle: Puzzle) -> Stage {
+  claim result.id == id and identical(result.puzzle, puzzle)
+
+  // The ∞ medal is offered just where it can be earned.
+  claim result.has_endless_walk
+    == solver.hides_endless_walk(puzzle.start, puzzle.flag, puzzle.nudges)
+
   has_endless_walk = solver.can_walk_endlessly(puzzle.start, puzzle.flag, puzzle.nudges)
   Stage { id, title, tip, puzzle, has_endless_walk }
 }
