@@ -1,14 +1,18 @@
 // The game that's being played. A nudge changes the game at once, and its walk is then played back,
 // so leaving a walk half shown can never leave the game half changed.
+//
+// A proof can't follow a var past a call to the browser. So the functions that change the vars make
+// no sound and save nothing, and have the claims.
 import ./commentary
 import ./progress
 import ./rules/campaign
-import ./rules/game { Game }
+import ./rules/game { Game, allows }
 import ./rules/grid { Direction, Spot }
 import ./rules/hint { hint_for }
 import ./rules/stage { Stage }
+import ./rules/walk { walk_from }
 import ./scene/celebration { Celebration }
-import ./scene/motion { Playback, Stride }
+import ./scene/motion { Cue, Playback, Stride }
 import ./sound
 
 pub var stage = campaign.stages[0]
@@ -18,6 +22,14 @@ pub var celebration: Celebration? = none
 
 // An answer to the last thing that the player tried, if that didn't change the game.
 var remark: Text? = none
+
+// The claims below keep this true. Testing it covers the start too, and any function that's added.
+tested claim are_in_step(@stage, @game, @playback)
+
+// The game is of the open puzzle, and a walk that's being shown is the game's latest.
+fn are_in_step(stage: Stage, game: Game, playback: Playback?) -> Bool {
+  game.puzzle == stage.puzzle and (playback is not some(shown) or game.walks.last() == shown.walk)
+}
 
 pub live is_walking = @playback is not none
 pub live is_won = not @is_walking and @game.is_won()
@@ -32,40 +44,82 @@ pub live status: Text = if @is_walking {
 }
 
 pub fn begin(take next: Stage) {
+  claim identical(@stage, next) and identical(@game.puzzle, next.puzzle) and @game.walks.is_empty()
+  claim @playback is none and @celebration is none and @remark is none
+
   @stage = next
   start_over()
 }
 
 pub fn nudge(direction: Direction) {
-  if @is_walking or @game.is_won() or @game.nudges_left() == 0 { return }
-  sound.wake()
+  outcome = try_nudge(direction)
+  if outcome != :ignored { sound.wake() }
+  if outcome == :refused { sound.refuse() }
+}
+
+type Outcome = taken | refused | ignored
+
+fn try_nudge(direction: Direction) -> Outcome {
+  spec latest = walk_from(old @game.board().facing(direction), old @game.puzzle.flag)
+  claim identical(@stage, old @stage) and identical(@game.puzzle, old @game.puzzle)
+
+  // A nudge that the rules allow is spent, and its walk is shown from the start. Any other is free,
+  // and so is one that comes during a walk.
+  claim (result == :taken) == (old @playback is none and allows(old @game, direction))
+  claim if result == :taken {
+    identical(@game.walks, old @game.walks + [latest])
+      and @playback is some(shown)
+      and identical(shown.walk, latest)
+      and shown.steps_done == 0
+      and @celebration is none
+      and @remark is none
+  } else {
+    identical(@game, old @game) and identical(@playback, old @playback)
+  }
+
+  if @is_walking or @game.is_won() or @game.nudges_left() == 0 { return :ignored }
   if not @game.nudge(direction) {
-    sound.refuse()
     @remark = commentary.explain_refusal(@game.board().facing(direction))
-    return
+    return :refused
   }
 
   settle()
   @playback = @game.walks.last().map(walk => Playback(walk))
+  :taken
 }
 
 // The nudge that leads to this spot, if it's next to the spring.
 pub fn way_to(spot: Spot) -> Direction? {
+  spec here = old @game.board().spring
+  claim every way: Direction {
+    (result == way)
+      == (spot.column - here.column == way.columns and spot.row - here.row == way.rows)
+  }
+
   spring = @game.board().spring
   Direction.all.first_where(direction => spring.toward(direction) == spot)
 }
 
 pub fn ask_for_hint() {
+  claim identical((@stage, @game, @playback), old (@stage, @game, @playback))
+
   if @is_walking { return }
   @remark = commentary.describe_hint(hint_for(@game) else return)
 }
 
 pub fn undo() {
+  claim identical(@stage, old @stage) and identical(@game.puzzle, old @game.puzzle)
+  claim identical(@game.walks[..], (old @game.walks)[..max(old @game.walks.size - 1, 0)])
+  claim @playback is none and @celebration is none and @remark is none
+
   @game.undo()
   settle()
 }
 
 pub fn start_over() {
+  claim identical(@stage, old @stage) and identical(@game.puzzle, @stage.puzzle)
+  claim @game.walks.is_empty() and @playback is none and @celebration is none and @remark is none
+
   @game = Game(@stage.puzzle)
   settle()
 }
@@ -78,15 +132,27 @@ fn settle() {
 
 // Jumps to the end of the walk that's being shown.
 pub fn finish_walk() {
-  shown = @playback.take() else return
-  match shown.walk.ending {
-    :at_flag => progress.add_flag(@stage.id)
-    :endless => progress.add_endless_walk(@stage.id)
-    :at_rest => return
+  if not stop_walk() { return }
+  if @is_won { progress.add_flag(@stage.id) }
+  if @is_endless { progress.add_endless_walk(@stage.id) }
+  if @celebration is some(cheer) { sound.cheer(cheer.walk.ending) }
+}
+
+// Returns false if no walk was being shown.
+fn stop_walk() -> Bool {
+  claim identical((@stage, @game), old (@stage, @game)) and @playback is none
+  claim result == (old @playback is not none)
+
+  // Every flag and every endless walk is celebrated, and nothing else is.
+  claim if old @playback is some(shown) and shown.walk.ending != :at_rest {
+    @celebration is some(cheer) and identical(cheer.walk, shown.walk) and cheer.seconds == 0.0
+  } else {
+    identical(@celebration, old @celebration)
   }
 
-  sound.cheer(shown.walk.ending)
-  @celebration = Celebration { walk: shown.walk }
+  shown = @playback.take() else return false
+  if shown.walk.ending != :at_rest { @celebration = Celebration { walk: shown.walk } }
+  true
 }
 
 task animate {
@@ -105,18 +171,28 @@ task animate {
 }
 
 fn advance_walk(seconds: F64) {
-  var shown = @playback else return
-  for cue in shown.advance(seconds) {
+  for cue in advance_playback(seconds) {
     match cue {
       :landing(height) => sound.land(height)
       :rebound => sound.rebound()
     }
   }
 
-  if shown.is_over() { finish_walk() } else { @playback = shown }
+  if @playback is some(shown) and shown.is_over() { finish_walk() }
+}
+
+fn advance_playback(seconds: F64) -> List<Cue> {
+  claim identical((@stage, @game, @playback?.walk), old (@stage, @game, @playback?.walk))
+
+  var shown = @playback else return []
+  cues = shown.advance(seconds)
+  @playback = shown
+  cues
 }
 
 fn advance_celebration(seconds: F64) {
+  claim identical((@stage, @game, @playback), old (@stage, @game, @playback))
+
   var shown = @celebration else return
   shown.seconds += seconds
   @celebration = if shown.is_over() { none } else { shown }

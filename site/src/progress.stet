@@ -1,6 +1,7 @@
 // What the player has achieved, which the browser keeps between visits.
 import json { Json }
 import storage
+import ./play
 
 // Each list has the ids of puzzles.
 data Achievements { flags: List<Text> = [], endless_walks: List<Text> = [] }
@@ -12,10 +13,15 @@ pub fn has_flag(id: Str) -> Bool { @saved.value.flags.has(id) }
 
 pub fn has_endless_walk(id: Str) -> Bool { @saved.value.endless_walks.has(id) }
 
+// No handler can give a medal that hasn't been earned, or give one to the wrong puzzle.
 pub fn add_flag(id: Text) {
+  proved require id == play.stage.id and play.game.is_won()
+
   @saved.change(it => if not it.flags.has(id) { it.flags.push(id) })
 }
 
 pub fn add_endless_walk(id: Text) {
+  proved require id == play.stage.id and play.game.walks.last()?.ending == :endless
+
   @saved.change(it => if not it.endless_walks.has(id) { it.endless_walks.push(id) })
 }

@@ -52,12 +52,25 @@ pub fn ease(share: F64) -> F64 { (1.0 - (pi * share.clamp(0.0, 1.0)).cos()) / 2.
 
 // A walk that's being shown.
 pub type Playback { pub readonly walk: Walk, pub readonly steps_done: Int, beat: F64 }
+  claim 0 <= @steps_done < @walk.boards.size
 
-pub fn Playback.new(take walk: Walk) -> Playback { Playback { walk, steps_done: 0, beat: 0.0 } }
+pub fn Playback.new(take walk: Walk) -> Playback {
+  claim identical(result.walk, walk) and result.steps_done == 0
 
-pub fn Playback.is_over(self) -> Bool { @steps_done >= @walk.step_count() }
+  Playback { walk, steps_done: 0, beat: 0.0 }
+}
+
+pub fn Playback.is_over(self) -> Bool {
+  claim result == (@steps_done == @walk.boards.size - 1)
+
+  @steps_done >= @walk.step_count()
+}
 
 pub fn Playback.stride(self) -> Stride {
+  // What's shown is always a step that the walk really took, or the board that it ended on.
+  claim identical(result.before, @walk.boards[@steps_done])
+  claim identical(result.after, @walk.boards.get(@steps_done + 1) else result.before)
+
   if @is_over() { return Stride.standing(@walk.last()) }
   Stride { before: @walk.boards[@steps_done], after: @walk.boards[@steps_done + 1], beat: @beat }
 }
@@ -70,6 +83,8 @@ pub type Cue = landing(Height) | rebound
 
 // Returns what has happened in that time.
 pub fn Playback.advance(edit self, seconds: F64) -> ignorable List<Cue> {
+  claim identical(@walk, old @walk) and @steps_done >= old @steps_done
+
   var cues = List<Cue>(), beat = @beat + seconds / @seconds_per_beat()
   while not @is_over() {
     stride = @stride()
