@@ -5,6 +5,7 @@ import ./play
 import ./rules/grid { Spot }
 import ./scene/brush { Brush }
 import ./scene/camera { Camera, Pixel }
+import ./scene/canvas { BrowserCanvas, Canvas }
 import ./scene/marks { is_on_invitation }
 import ./scene/scene { Scene }
 
@@ -59,7 +60,9 @@ fn keep_painting(canvas: HTMLCanvasElement) {
   loop {
     now = await Window.next_frame()
     (width, height) = wipe(canvas, pen)
-    scene(now / 1000.0).draw(Brush { pen, camera: camera_for(width, height) })
+    with Canvas = BrowserCanvas { pen } {
+      scene(now / 1000.0).draw(Brush { camera: camera_for(width, height) })
+    }
   }
 }
 

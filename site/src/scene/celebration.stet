@@ -4,6 +4,7 @@ import random
 import ../rules/walk { Walk }
 import ./brush { Brush }
 import ./camera { Place, top_of }
+import ./canvas { Canvas }
 import ./motion { ease }
 import ./paint { ink, rainbow }
 
@@ -18,10 +19,10 @@ pub fn Celebration.is_over(self) -> Bool { @seconds >= total_seconds }
 pub fn Celebration.draw(self, brush: Brush) {
   board = @walk.last()
   spring = top_of(board.spring, F64(board.height())).raised(0.5)
-  brush.set_opacity(ease(@seconds / 0.25) * ease(total_seconds - @seconds))
+  Canvas.set_opacity(ease(@seconds / 0.25) * ease(total_seconds - @seconds))
   if @walk.ending == :endless { @draw_endless_loop(brush) }
   draw_confetti(brush, spring, @seconds)
-  brush.set_opacity(1.0)
+  Canvas.set_opacity(1.0)
 }
 
 // Beads chase each other round the lap, and an infinity sign hangs over its middle.
