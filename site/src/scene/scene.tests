@@ -1,6 +1,8 @@
 // A player reads the rules from the canvas, so these tests read it back.
 import ../rules/campaign { directions, solutions, stages }
+import ../rules/catalog
 import ../rules/game { Game }
+import ../rules/notation { read_field }
 import ../rules/walk { Board }
 import ./camera { Camera, Place }
 import ./canvas { Canvas, Picture, distance }
@@ -15,15 +17,13 @@ fn paint(take scene: Scene) -> Frame {
   Frame { scene, camera, picture }
 }
 
+fn standing(board: Board, flag: Spot) -> Scene {
+  stride = Stride.standing(board)
+  Scene { stride, flag, choices: [], inspected: none, celebration: none, seconds: 0.0 }
+}
+
 fn at_rest(game: Game) -> Scene {
-  Scene {
-    stride: Stride.standing(game.board()),
-    flag: game.puzzle.flag,
-    choices: game.choices(),
-    inspected: none,
-    celebration: none,
-    seconds: 0.0,
-  }
+  Scene { ..standing(game.board(), game.puzzle.flag), choices: game.choices() }
 }
 
 // A puzzle as it begins, and after each nudge of its solution.
@@ -59,4 +59,30 @@ fn Frame.expect_numbers(self) {
 
 test "each puzzle is drawn truly, all the way to its flag" {
   for game in games_of(each(0..stages.size)) { paint(at_rest(game)).expect_truth() }
+}
+
+test "a wild field is drawn truly, wherever the spring has got to" (
+  number: u16,
+  nudges: List<Direction>,
+) {
+  set_time_limit(2m)
+  var game = Game((catalog.find("wild-{number}") else panic("that opens nothing")).puzzle)
+  for direction in nudges { _ = game.nudge(direction) }
+  paint(at_rest(game)).expect_truth()
+}
+
+// The spring and the flag's ring used to clip the number on a step at 1 that was just behind a 6.
+test "a step in the middle of the tallest ones can be read, whichever has the spring or the flag" {
+  set_time_limit(2m)
+  (low, arrow) = (each(1, 2, 5), each("", "^", ">", "v", "<"))
+  (wall, pit) = ("6{each("", "^", ">")}", "{low}{arrow}")
+  text = "{wall} {wall} {wall}\n{wall} {pit} {wall}\n{wall} {wall} {wall}"
+  field = read_field(text) else panic("that isn't a field")
+  (spots, gap) = (field.steps.keys(), each(1, 3))
+  for index, spring in spots {
+    board = Board { field, spring, heading: :right }
+    choices = Direction.all.filter(way => board.facing(way).can_step())
+    flag = spots[(index + gap) % spots.size]
+    paint(Scene { ..standing(board, flag), choices }).expect_truth()
+  }
 }
