@@ -3,12 +3,13 @@
 import ../rules/field { Field, highest }
 import ../rules/grid { Spot }
 
-// These angles and sizes are chosen so that a tall step never hides the number on one behind it.
-const turn = 15.0.to_radians()
+// These angles and sizes are chosen so that a tall step never hides the number or the arrow on one
+// behind it, even with the spring or the flag on top. scene.tests checks that.
+const turn = 13.0.to_radians()
 const tilt = 49.0.to_radians()
 const level_rise = 0.19
 pub const step_radius = 0.37
-pub const row_gap = 1.35
+pub const row_gap = 1.45
 
 // A piston at its lowest still needs room under it for its head and its collar.
 const clearance = 0.16

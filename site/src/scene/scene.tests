@@ -1,4 +1,5 @@
 // A player reads the rules from the canvas, so these tests read it back.
+import math { tau }
 import ../rules/campaign { directions, solutions, stages }
 import ../rules/catalog
 import ../rules/game { Game }
@@ -6,11 +7,13 @@ import ../rules/notation { read_field }
 import ../rules/walk { Board }
 import ./camera { Camera, Place }
 import ./canvas { Canvas, Picture, distance }
+import ./marks { is_on_invitation }
+import ./paint { ink, paint_for, stone }
 
 // A scene, and the picture that it paints.
 data Frame { scene: Scene, camera: Camera, picture: Picture }
 
-fn paint(take scene: Scene) -> Frame {
+fn frame_of(take scene: Scene) -> Frame {
   camera = Camera.framing(scene.stride.before.field, 900.0, 700.0)
   var picture = Picture()
   with Canvas = edit picture { scene.draw(Brush { camera }) }
@@ -42,8 +45,28 @@ fn Frame.board(self) -> Board { @scene.stride.before }
 
 fn Frame.top(self, spot: Spot) -> Place { top_of(spot, F64(@board().field.steps[spot].height)) }
 
+fn Frame.spots(self) -> List<Spot> { @board().field.steps.keys() }
+
+fn Frame.color_at(self, place: Place) -> Text { @picture.color_at(@camera.project(place)) else "" }
+
 // Expects that a player who looks at the frame learns the truth about its board.
-fn Frame.expect_truth(self) { @expect_numbers() }
+fn Frame.expect_truth(self) {
+  @expect_numbers()
+  for spot, step in @board().field.steps {
+    face = step.color.map(color => paint_for(color)) else stone
+    expect (spot, @colors_round(spot, 0.345).has(face.css())) == (spot, true)
+
+    // The spring may hide the arrow that it stands on, which has no say in a nudge.
+    arrows = @arrows_on(spot)
+    if spot == @board().spring and arrows.is_empty() { continue }
+    expect (spot, arrows) == (spot, Direction.all.filter(way => way == step.arrow))
+  }
+
+  expect @spots().filter(spot => @has_flag(spot)) == [@scene.flag]
+  expect @ringed_in(gold.css()) == [@scene.flag] and @ringed_in("white").is_empty()
+  expect @spots().filter(spot => @has_coils(@top(spot))) == [@board().spring]
+  expect Direction.all.filter(way => @invites(way)) == @scene.choices
+}
 
 // The spring's own step has its number on top of the spring.
 fn Frame.expect_numbers(self) {
@@ -57,23 +80,88 @@ fn Frame.expect_numbers(self) {
   expect labels.size == @board().field.steps.size
 }
 
+fn Frame.colors_round(self, spot: Spot, radius: F64) -> List<Text> {
+  List.filled_by(16, i => @color_at(@top(spot).around(tau * F64(i) / 16.0, radius)))
+}
+
+// Part of a ring may be hidden, and part of a neighbor's may be in its place.
+fn Frame.ringed_in(self, color: Str) -> List<Spot> {
+  @spots().filter(spot => @colors_round(spot, 0.41).count(seen => seen.starts_with(color)) >= 6)
+}
+
+// This doesn't use angle_of, which is one of the things that it checks.
+fn offset(from: Place, way: Direction, forward: F64, sideways: F64 = 0.0) -> Place {
+  match way {
+    :up => from.moved(sideways, -forward)
+    :right => from.moved(forward, sideways)
+    :down => from.moved(sideways, forward)
+    :left => from.moved(-forward, sideways)
+  }
+}
+
+// Whether there's a V with its point at `tip`, and the ends of its arms at `base`.
+fn Frame.has_chevron(self, from: Place, way: Direction, tip: F64, base: F64, span: F64) -> Bool {
+  arms = [span, -span].map(side => offset(from, way, base, sideways: side))
+  @color_at(offset(from, way, tip)) == ink
+    and arms.all(place => @color_at(place) == ink)
+    and @color_at(offset(from, way, base)) != ink
+}
+
+// An arrow can be read from its head or from its tail.
+fn Frame.arrows_on(self, spot: Spot) -> List<Direction> {
+  Direction.all.filter(
+    way => @has_chevron(@top(spot), way, 0.44, 0.292, 0.13)
+      or @has_chevron(@top(spot), way, -0.255, -0.33, 0.102)
+  )
+}
+
+// Whether a checkered cloth flies from the top of a pole at the step's left edge.
+fn Frame.has_flag(self, spot: Spot) -> Bool {
+  foot = @top(spot).moved(-0.33, -0.06)
+  cloth = List.filled_by(
+    12,
+    i => foot.moved(0.05 + 0.1 * F64(i % 4), 0.0).raised(0.82 - 0.125 * F64(i / 4)),
+  )
+  pole = [0.2, 0.4, 0.9].map(height => foot.raised(height))
+  cloth.any(place => @color_at(place) == "#30345c")
+    and pole.any(place => @color_at(place) == "white")
+}
+
+// Whether there's brass at the left and the right of a spring that would stand here.
+fn Frame.has_coils(self, foot: Place) -> Bool {
+  [-0.22, 0.22].all(side => [0.1, 0.2, 0.3].any(lift => {
+    color = @color_at(foot.moved(side, 0.0).raised(lift))
+    color.contains(" 100% ") and color != gold.css()
+  }))
+}
+
+// Whether a golden button on the way to the next step points there, and can be clicked.
+fn Frame.invites(self, way: Direction) -> Bool {
+  (from, to) = (@board().spring, @board().spring.toward(way))
+  if not @board().field.steps.has(to) { return false }
+  middle = @top(from).toward(@top(to), if way == :up { 0.7 } else { 0.52 })
+  @has_chevron(middle, way, 0.055, -0.027, 0.059)
+    and @color_at(offset(middle, way, -0.05)) == gold.css()
+    and is_on_invitation(@camera, @scene.stride, way, @camera.project(middle))
+}
+
 test "each puzzle is drawn truly, all the way to its flag" {
-  for game in games_of(each(0..stages.size)) { paint(at_rest(game)).expect_truth() }
+  for game in games_of(each(0..stages.size)) { frame_of(at_rest(game)).expect_truth() }
 }
 
 test "a wild field is drawn truly, wherever the spring has got to" (
   number: u16,
   nudges: List<Direction>,
 ) {
-  set_time_limit(2m)
+  set_time_limit(5m)
   var game = Game((catalog.find("wild-{number}") else panic("that opens nothing")).puzzle)
   for direction in nudges { _ = game.nudge(direction) }
-  paint(at_rest(game)).expect_truth()
+  frame_of(at_rest(game)).expect_truth()
 }
 
-// The spring and the flag's ring used to clip the number on a step at 1 that was just behind a 6.
+// The spring and the flag used to clip the number, and hide the arrow, of a 1 just behind a 6.
 test "a step in the middle of the tallest ones can be read, whichever has the spring or the flag" {
-  set_time_limit(2m)
+  set_time_limit(5m)
   (low, arrow) = (each(1, 2, 5), each("", "^", ">", "v", "<"))
   (wall, pit) = ("6{each("", "^", ">")}", "{low}{arrow}")
   text = "{wall} {wall} {wall}\n{wall} {pit} {wall}\n{wall} {wall} {wall}"
@@ -83,6 +171,6 @@ test "a step in the middle of the tallest ones can be read, whichever has the sp
     board = Board { field, spring, heading: :right }
     choices = Direction.all.filter(way => board.facing(way).can_step())
     flag = spots[(index + gap) % spots.size]
-    paint(Scene { ..standing(board, flag), choices }).expect_truth()
+    frame_of(Scene { ..standing(board, flag), choices }).expect_truth()
   }
 }
