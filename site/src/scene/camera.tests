@@ -1,4 +1,5 @@
 import ../rules/campaign { stages }
+import ../rules/grid { Direction }
 import ../rules/notation { read_field }
 
 test "a piston at 1 can be picked out even when the steps all round it are at 6" {
@@ -22,4 +23,22 @@ test "every puzzle fits in a wide picture and in a tall one" {
       expect 0.0 < pixel.x < width and 0.0 < pixel.y < height
     }
   }
+}
+
+test "up, right, down and left go those ways on the screen, and a higher step is higher up" {
+  (camera, spot) = (Camera {}, Spot { column: 1, row: 1 })
+  from = camera.project(top_of(spot, 3.0))
+  for way in Direction.all {
+    to = camera.project(top_of(spot.toward(way), 3.0))
+    (x, y) = (to.x - from.x, to.y - from.y)
+    sideways = x.abs() > y.abs()
+    expect way == match (sideways, if sideways { x > 0.0 } else { y > 0.0 }) {
+      (true, true) => Direction.right
+      (true, false) => :left
+      (false, true) => :down
+      (false, false) => :up
+    }
+  }
+
+  expect camera.project(top_of(spot, 4.0)).y < from.y
 }

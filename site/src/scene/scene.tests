@@ -2,10 +2,11 @@
 import math { tau }
 import ../rules/campaign { directions, solutions, stages }
 import ../rules/catalog
+import ../rules/field { Color }
 import ../rules/game { Game }
 import ../rules/notation { read_field }
 import ../rules/walk { Board }
-import ./camera { Camera, Place }
+import ./camera { Camera, Place, floor_at }
 import ./canvas { Canvas, Picture, distance }
 import ./marks { is_on_invitation }
 import ./paint { ink, paint_for, stone }
@@ -43,7 +44,10 @@ fn games_of(index: Int) -> List<Game> {
 
 fn Frame.board(self) -> Board { @scene.stride.before }
 
-fn Frame.top(self, spot: Spot) -> Place { top_of(spot, F64(@board().field.steps[spot].height)) }
+fn Frame.top(self, spot: Spot) -> Place {
+  if @scene.stride.beat > 0.0 { return top_of(spot, @scene.stride.height_at(spot)) }
+  top_of(spot, F64(@board().field.steps[spot].height))
+}
 
 fn Frame.spots(self) -> List<Spot> { @board().field.steps.keys() }
 
@@ -172,5 +176,97 @@ test "a step in the middle of the tallest ones can be read, whichever has the sp
     choices = Direction.all.filter(way => board.facing(way).can_step())
     flag = spots[(index + gap) % spots.size]
     frame_of(Scene { ..standing(board, flag), choices }).expect_truth()
+  }
+}
+
+test "pointing at a piston lights it and its partner, and strings beads between them" {
+  game = Game(stages[each(0, 3, 17)].puzzle)
+  for spot, step in game.board().field.steps {
+    frame = frame_of(Scene { ..at_rest(game), inspected: spot })
+    pair = frame.spots().filter(
+      other => step.color is not none and game.board().field.steps[other].color == step.color
+    )
+    expect (spot, frame.ringed_in("white")) == (spot, pair)
+    bead = paint_for(step.color else continue).css(lighter: 16.0)
+    partner = pair.first_where(other => other != spot) else panic("a piston has a partner")
+    expect frame.color_at(frame.top(partner).raised(0.26)) == bead
+  }
+}
+
+// The first puzzle's walk, in which the second step is from red at 6 onto blue at 5.
+fn first_walk_at(step: Int, beat: F64) -> Frame {
+  game = games_of(0)[1]
+  boards = game.walks[0].boards
+  stride = Stride { before: boards[step], after: boards[step + 1], beat }
+  frame_of(Scene { ..standing(stride.before, game.puzzle.flag), stride })
+}
+
+test "as the spring lands on a piston, that pair lights up and no other" {
+  expect first_walk_at(1, 0.2).ringed_in("rgb(255 255 255").is_empty()
+  expect first_walk_at(1, 0.65).ringed_in("rgb(255 255 255")
+    == [Spot { column: 2, row: 0 }, Spot { column: 2, row: 1 }]
+}
+
+fn Frame.number_on(self, spot: Spot) -> Text? {
+  middle = @camera.project(@top(spot))
+  @picture.legible_labels().first_where(label => label.middle == middle)?.text
+}
+
+test "a partner's number changes as it moves" {
+  (red, blue) = (Spot { column: 1, row: 0 }, Spot { column: 2, row: 0 })
+  expect first_walk_at(0, 1.0).number_on(red) == "6"
+  expect first_walk_at(0, 1.79).number_on(red) == "1"
+  expect first_walk_at(1, 0.1).number_on(blue) == "2"
+  expect first_walk_at(1, 0.95).number_on(blue) == "3"
+}
+
+test "in one step the spring leaves its piston, and piles up on the next" {
+  (from, to) = (Spot { column: 1, row: 1 }, Spot { column: 2, row: 1 })
+  (early, late) = (first_walk_at(1, 0.01), first_walk_at(1, 0.99))
+  expect early.has_coils(top_of(from, 6.0)) and not early.has_coils(top_of(to, 5.0))
+  expect late.has_coils(top_of(to, 4.0)) and not late.has_coils(top_of(from, 6.0))
+}
+
+fn cheering(game: Game, seconds: F64) -> Frame {
+  walk = game.walks.last() else panic("there has been no walk")
+  frame_of(Scene { ..at_rest(game), celebration: Celebration { walk, seconds } })
+}
+
+fn is_rainbow(color: Str) -> Bool { color.contains(" 100% 68% ") }
+
+test "an endless walk has a sign over the middle of its lap, which fades away" {
+  game = games_of(5)[1]
+  expect game.walks[0].ending == :endless
+
+  // The lap goes round columns 0 to 2 of rows 1 and 2, whose three pairs average 3.5.
+  ends = [Spot { column: 0, row: 1 }, Spot { column: 2, row: 2 }].map(spot => top_of(spot, 3.5))
+  middle = ends[0].toward(ends[1], 0.5).raised(0.9)
+  sign = [-0.75, 0.0, 0.75].map(reach => middle.moved(reach, -0.23 * reach))
+  (early, late) = (cheering(game, 2.0), cheering(game, 3.9))
+  expect sign.all(place => is_rainbow(early.color_at(place)))
+  expect not sign.any(place => is_rainbow(late.color_at(place)))
+}
+
+test "a flag is cheered with confetti, which fades away" {
+  game = games_of(0)[1]
+  spring = top_of(game.puzzle.flag, 5.0)
+  air = List.filled_by(
+    900,
+    i => spring.moved(0.07 * F64(i % 30 - 15), 0.0).raised(0.05 * F64(i / 30)),
+  )
+  (early, late) = (cheering(game, 0.5), cheering(game, 3.9))
+  expect air.any(place => is_rainbow(early.color_at(place)))
+  expect not air.any(place => is_rainbow(late.color_at(place)))
+}
+
+test "a pipe of their color joins the two pistons of each pair" {
+  field = read_field("1r 2b 3g\n3 5b 4g\n2 1 6r") else panic("that isn't a field")
+  camera = Camera.framing(field, 900.0, 700.0)
+  var picture = Picture()
+  with Canvas = edit picture { draw_base(Brush { camera }, field) }
+  for spot, step in field.steps {
+    seen = picture.color_at(camera.project(floor_at(spot)))
+    pipes = Color.all.filter(color => seen == paint_for(color).css(opacity: 0.62))
+    expect (spot, pipes) == (spot, Color.all.filter(color => color == step.color))
   }
 }
