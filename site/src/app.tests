@@ -131,3 +131,36 @@ test "the pips count the nudges, and the pad lights the ways that are open" {
   tab.press("s")
   expect tab.name_of(css(".pad .primary")) == "Nudge left"
 }
+
+test "R starts over, and N goes on to the next puzzle" {
+  tab = open("/?puzzle=three-ways-down")
+  play_out(tab, "<^")
+  tab.press("r")
+  expect headline(tab) == "2 nudges left"
+  tab.press("n")
+  expect tab.address() == "/?puzzle=give-and-take"
+}
+
+test "each button of the pad nudges its own way" {
+  (name, report) = each(
+    ("Nudge up", "The spring took 1 step, and rests at 1."),
+    ("Nudge right", "There's no step that way."),
+    ("Nudge down", "The spring took 1 step, and rests at 2."),
+    ("Nudge left", "The spring took 2 steps, and rests at 6."),
+  )
+  tab = open("/?puzzle=three-ways-down")
+  tab.click(name)
+  tab.press("s")
+  expect status(tab).starts_with(report)
+}
+
+test "there's no hint during a walk, or after the flag" {
+  tab = open("/?puzzle=three-ways-down")
+  tab.press("left")
+  tab.press("h")
+  tab.press("s")
+  expect status(tab) == "The spring took 2 steps, and rests at 6. Which way now?"
+  play_out(tab, "v")
+  tab.press("h")
+  expect status(tab).starts_with("It took 3 steps")
+}

@@ -33,6 +33,27 @@ test "a flag counts once, and the next visit begins at the first puzzle that's l
   expect tab.is_visible("1 of 18 flags reached") and tab.count(css(".tile .earned")) == 1
 }
 
+test "an endless walk and a flag each earn their own medal, which is saved once" {
+  tab = open("/?puzzle=perpetual-motion")
+  play_out(tab, "v")
+  tab.press("r")
+  play_out(tab, "v")
+  expect tab.stored(:local, "spring-progress")
+    == `{"flags":[],"endless_walks":["perpetual-motion"]}`
+  play_out(tab, ">")
+  tab.press("z")
+  play_out(tab, ">")
+  expect tab.stored(:local, "spring-progress")
+    == `{"flags":["perpetual-motion"],"endless_walks":["perpetual-motion"]}`
+}
+
+test "a walk that's watched to its end earns its medal too" {
+  tab = open("/")
+  tab.press("right")
+  wait(5s)
+  expect tab.is_visible(role(:img, "Flag found"))
+}
+
 test "medals that were saved by the first release are still shown" {
   tab = open_blank_tab()
   saved = `{"flags":["one-good-push","seesaw"],"endless_walks":["waterfall"]}`

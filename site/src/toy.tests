@@ -139,3 +139,71 @@ test "the spring is painted on its own step, and the flag's step has a golden ri
   wait(5s)
   expect columns_with(tab, ink, [2, 6, 4, 2, 6, 5], 0.16, 0.42) == [5]
 }
+
+// scene.tests reads whole frames. The tests below see that the page asks for the right one, and
+// that a real canvas shows it.
+const white = (255, 255, 255)
+
+// Where there's ink in a grid over the number on a step of the first puzzle.
+fn inked(tab: BrowserTab, column: Int, row: Int, height: Int) -> List<Bool> {
+  List.filled_by(35, i => {
+    (offset, lift) = (0.03 * F64(i % 5 - 2), 0.042 * F64(i / 5 - 3))
+    pixel = pixel_of(tab, 1, column, row, height, offset: offset, lift: lift)
+    tab.color_at(css("canvas"), pixel.x, pixel.y).r < 128
+  })
+}
+
+fn differences(a: [Bool], b: [Bool]) -> Int {
+  List.filled_by(a.size, i => a[i] != b[i]).count(it => it)
+}
+
+// The font is the system's, so this compares the digits with each other.
+test "steps of one height have the same digit painted on them, and others don't" {
+  set_time_limit(2m)
+  tab = open("/")
+  (one, other_one) = (inked(tab, 1, 1, 1), inked(tab, 4, 1, 1))
+  (six, other_six) = (inked(tab, 1, 0, 6), inked(tab, 4, 0, 6))
+  expect differences(one, other_one) < differences(one, six)
+  expect differences(six, other_six) < differences(one, six)
+  expect 0 < one.count(it => it) < six.count(it => it)
+}
+
+test "the ways that are open have a golden button, except during a walk" {
+  tab = open("/?puzzle=three-ways-down")
+
+  // The spring is on a 3 at column 2 of row 1, and the button is halfway to the 2 on its left.
+  button = pixel_of(tab, 2, 2, 1, 3, offset: -0.46, lift: -0.08)
+  expect is_painted(tab, button, gold)
+  tab.press("up")
+  wait(200ms)
+  expect status(tab) == "Down it goes…" and not is_painted(tab, button, gold)
+}
+
+test "pointing at a piston puts a white ring round it and its partner" {
+  tab = open("/")
+  (pointed, partner) =
+    (pixel_of(tab, 1, 4, 1, 1, offset: 0.41), pixel_of(tab, 1, 4, 0, 6, offset: 0.41))
+  expect not is_painted(tab, pointed, white) and not is_painted(tab, partner, white)
+  point_at(tab, 4, 1, 1)
+  wait(400ms)
+  expect is_painted(tab, pointed, white) and is_painted(tab, partner, white)
+}
+
+test "for someone who has asked for less motion, a flag isn't cheered with confetti" {
+  set_time_limit(2m)
+  (tab, is_calm) = (open("/?puzzle=three-ways-down"), each(false, true))
+  tab.set_reduced_motion(is_calm)
+  play_out(tab, "<v")
+  wait(1s)
+  cheering = air_round_flag(tab)
+  wait(4s)
+  expect headline(tab) == "You reached the flag!" and (air_round_flag(tab) == cheering) == is_calm
+}
+
+// A sample of the colors to the right of the second puzzle's flag, which is clear of its cloth.
+fn air_round_flag(tab: BrowserTab) -> List<TestColor> {
+  List.filled_by(60, i => {
+    pixel = pixel_of(tab, 2, 0, 2, 5, offset: 0.3 + 0.1 * F64(i % 10), lift: 0.2 * F64(i / 10))
+    tab.color_at(css("canvas"), pixel.x, pixel.y)
+  })
+}
