@@ -165,6 +165,7 @@ test "steps of one height have the same digit painted on them, and others don't"
   (six, other_six) = (inked(tab, 1, 0, 6), inked(tab, 4, 0, 6))
   expect differences(one, other_one) < differences(one, six)
   expect differences(six, other_six) < differences(one, six)
+  expect differences(one, six) >= 10
   expect 0 < one.count(it => it) < six.count(it => it)
 }
 
