@@ -98,6 +98,15 @@ test "the sound stays off once it has been turned off" {
   expect tab.attribute("Sound", "aria-pressed") == "true"
 }
 
+test "a walk, a refusal and a cheer play no note while the sound is off" {
+  tab = open("/")
+  tab.press("m")
+  tab.press("left")
+  tab.press("right")
+  wait(5s)
+  expect headline(tab) == "You reached the flag!"
+}
+
 test "the rules open from the keyboard, and the game is as it was when they close" {
   tab = open("/")
   tab.press("?")

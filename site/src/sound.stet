@@ -35,10 +35,15 @@ pub fn cheer(ending: Ending) {
   for index, height in heights { tone(2.0 * scale[height - 1], 0.6, delay: 0.1 * F64(index)) }
 }
 
-// The pitch is multiplied by `glide` as the note fades.
 fn tone(hertz: F64, seconds: F64, delay: F64 = 0.0, glide: F64 = 1.0) {
-  if not @is_on { return }
-  context = @audio else return
+  if @is_on and @audio is some(context) { ring(context, hertz, seconds, delay, glide) }
+}
+
+// The pitch is multiplied by `glide` as the note fades.
+fn ring(context: AudioContext, hertz: F64, seconds: F64, delay: F64, glide: F64) {
+  // No test can hear. This is how one notices a note that's played while the sound is off.
+  tested claim old @is_on
+
   start = context.current_time + delay
   voice = OscillatorNode(context, type: :triangle)
   voice.frequency.set_value_at_time(hertz, start)
