@@ -122,13 +122,12 @@ fn Frame.arrows_on(self, spot: Spot) -> List<Direction> {
 // Whether a checkered cloth flies from the top of a pole at the step's left edge.
 fn Frame.has_flag(self, spot: Spot) -> Bool {
   foot = @top(spot).moved(-0.33, -0.06)
-  cloth = List.filled_by(
-    12,
-    i => foot.moved(0.05 + 0.1 * F64(i % 4), 0.0).raised(0.82 - 0.125 * F64(i / 4)),
-  )
-  pole = [0.2, 0.4, 0.9].map(height => foot.raised(height))
+  if not [0.2, 0.4, 0.9].any(height => @color_at(foot.raised(height)) == "white") { return false }
+
+  // The cloth ripples, so this looks more closely than at one point for each patch.
+  cloth =
+    List.filled_by(64, i => foot.moved(0.05 * F64(i % 8 + 1), 0.0).raised(0.93 - 0.05 * F64(i / 8)))
   cloth.any(place => @color_at(place) == "#30345c")
-    and pole.any(place => @color_at(place) == "white")
 }
 
 // Whether there's brass at the left and the right of a spring that would stand here.
@@ -161,6 +160,11 @@ test "a wild field is drawn truly, wherever the spring has got to" (
   var game = Game((catalog.find("wild-{number}") else panic("that opens nothing")).puzzle)
   for direction in nudges { _ = game.nudge(direction) }
   frame_of(at_rest(game)).expect_truth()
+}
+
+test "the flag can be seen when a nudge button is in front of its cloth" {
+  stage = catalog.find(each("wild-639", "wild-949")) else panic("that opens nothing")
+  frame_of(at_rest(Game(stage.puzzle))).expect_truth()
 }
 
 // The spring and the flag used to clip the number, and hide the arrow, of a 1 just behind a 6.
