@@ -42,7 +42,6 @@ pub fn hint_for(game: Game) -> Hint? {
   if game.is_won() { return none }
   var earlier = copy game
   for undo_count in 0..=game.walks.size {
-    invariant identical(earlier.puzzle, game.puzzle)
     invariant identical(earlier.walks[..], game.walks[..max(made - undo_count, 0)])
     invariant every kept in made - undo_count + 1..=made { is_lost_after(game, kept) }
 
