@@ -33,27 +33,47 @@ These hold for every field, in calls that return.
 - The spring takes a step exactly when the one ahead is one level lower. It never gains height except by a rebound.
 - Every walk is stopped: at the flag, at the first board that comes back, or where there's no step to take. It's called endless exactly when a board has come back, and equal boards lead to equal boards, so it really would have gone on for ever.
 - Every puzzle's flag begins higher than its spring.
-- A game never uses more than its nudges, or spends one without moving. It accepts every nudge that the rules allow, and Undo takes back just the last one.
-- The solver finds a nudge that can still win whenever there is one, and never offers one that can't. The generator runs it on every field, and hands out only those that can be won.
+- A game never uses more than its nudges, or spends one without moving. It offers and accepts exactly the nudges that the rules allow, and Undo takes back just the last one. It's won exactly when a walk has ended at the flag, and no nudge follows that.
+- The solver finds a nudge that can still win whenever there is one, and never offers one that can't.
+- A hint's nudge can still win, and it undoes no more nudges than it has to. There's a hint unless the game is won or never could be. Putting it into words is only tested.
+- A puzzle is marked as hiding an endless walk exactly when its nudges can set one off. Showing the ∞ is only tested.
+
+The small helpers that these claims are worded with, such as `Board.facing`, `Game.board` and `Walk.last`, have claims of their own.
+
+These are proved of the handlers in play.stet, on Stet's experimental model of a page.
+
+- A nudge that the rules allow is spent, and its own walk is played back. Any other changes nothing in the game, and nor does one that comes during a walk.
+- Undo, Start over and opening a puzzle do just that, and stop any walk or celebration. A hint, Skip and the passing of time never change the game.
+- When a walk is finished or skipped, a celebration begins if it ended at the flag or as endless, and not otherwise.
+- No handler can give a medal that the game hasn't earned, or give it to another puzzle. That an earned one is given and saved is only tested.
+
+Those proofs stop at the page's state. Which key or click calls which handler, and all that's drawn or said, is only tested.
+
+## What's checked as it runs
+
+The generator runs the solver on every field that it grows, and hands out only one that can be won. So a daily or wild link never opens a field that can't be. That a link opens a field at all is only tested.
 
 ## What's only tested
 
-- Each of the eighteen puzzles can be won, and not with fewer nudges. The same goes for a hundred generated ones. That a seed gives a puzzle at all is tested, and not proved.
-- How far a hint says to undo, which puzzles are marked ∞, and reading fields from their notation.
-- The animation, in which each pair adds up to 7 in every frame. Pixels are read back for the pistons' heights, the spring, the flag's ring and the celebration. The digits and arrows on the canvas were only checked by eye.
-- The page's words, keys, clicks, taps, links, saved progress and fit on a phone.
+- Each of the eighteen puzzles can be won, and not with fewer nudges. The same goes for a hundred generated ones.
+- What links open: 500 wild fields, every daily field of 2027 and 2028, and the ids of the eighteen puzzles. Three links are also opened in Chromium, to see that the page grows the same fields.
+- What the canvas shows. Tests record whole frames, and look at what's on top: each step's number, color and arrow, the spring and its number, the flag and the nudge buttons. They do that along every puzzle's solution, on wild fields, and for a low step among the tallest ones. The spring may hide the arrow that it stands on, and a nudge button may cover part of the flag. A few frames are read for the lit pair, the pipes, a step in motion and the celebrations.
+- That a real canvas shows those frames, by some of its pixels in Chromium. Its digits are compared with each other, and their shapes were only checked by eye.
+- The animation, in which each pair adds up to 7 in every frame.
+- That the game is of the open puzzle, and the walk on show is its latest. That's checked after each event of every page test.
+- The page's words, keys, clicks, taps, links, saved progress and fit on a phone, and reading fields from their notation.
 
-The moment of each sound is tested, but nobody has listened to them.
+The moment of each sound is tested, and that none is played while the sound is off. No test hears them, and nobody has listened to them.
 
 ## The code
 
 | In site/src | What it has |
 |-|-|
 | rules/ | The field, the walk, the game, the solver and the puzzles, with their claims. It has no vars or views |
-| scene/ | The camera, the animation and the canvas drawing |
+| scene/ | The camera, the animation and the drawing, which goes through the port in canvas.stet so that tests can record it |
 | play.stet, journey.stet, progress.stet | The game in progress, which puzzle is open, and what's saved |
 | app.stet and the rest | The views, the words, the keys and the sound |
 
-Progress is saved under each puzzle's title, and a generated field depends on every detail of rules/generator.stet. So renaming a puzzle loses its medals, and changing the generator changes what old links open.
+Progress is saved under each puzzle's title, and a generated field depends on every detail of rules/generator.stet. So renaming a puzzle loses its medals, and changing the generator changes what old links open. rules/catalog.tests fails on either. It may also fail after an upgrade of Stet, which doesn't promise that `chance` and `choice` keep their answers for a seed.
 
 The page uses Stet's look, icons, dialogs, tooltips and shortcuts. It leaves out extra/undo, since a game is already a list of its walks, and toasts, since the messages belong beside the nudges, where they stay until the next move.
