@@ -42,7 +42,7 @@ fn tone(hertz: F64, seconds: F64, delay: F64 = 0.0, glide: F64 = 1.0) {
 // The pitch is multiplied by `glide` as the note fades.
 fn ring(context: AudioContext, hertz: F64, seconds: F64, delay: F64, glide: F64) {
   // No test can hear. This is how one notices a note that's played while the sound is off.
-  tested claim old @is_on
+  tested claim @is_on
 
   start = context.current_time + delay
   voice = OscillatorNode(context, type: :triangle)
