@@ -53,3 +53,11 @@ test "the puzzles that are said to hide an endless walk are the ones that do" {
 test "no two puzzles share an id" {
   expect Set.of(stages.map(stage => stage.id)).size == stages.size
 }
+
+test "Waterfall's tip doesn't steer a player away from the endless walk that its flag needs" {
+  stage = stages.first_where(it => it.id == "waterfall") else panic("there's no Waterfall")
+  var game = Game(stage.puzzle)
+  for direction in directions(">^<vv") { expect game.nudge(direction) }
+  expect game.is_won() and game.walks[1].ending == :endless
+  expect not stage.tip.contains("not on the way to the flag")
+}
