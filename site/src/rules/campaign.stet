@@ -140,7 +140,7 @@ const impossible_staircases: List<Stage> = [
     """),
   Stage.written(
     "Waterfall",
-    "There's an endless walk hidden here, but not on the way to the flag.",
+    "There's an endless walk hidden here, and the way to the flag goes through it.",
     5,
     """
       3r   1    4bv  6m   3b<

@@ -98,7 +98,7 @@ fn statements(win: Game) -> List<(Text, Bool)> {
     ("Where an endless walk stops can be a useful place", walks.any(is_endless)),
     ("nothing here to turn the spring", steps.all((_, step) => step.arrow is none)),
     ("Try working backward", walks.size > 1),
-    ("endless walk hidden here, but not on the way to the flag", not walks.any(is_endless)),
+    ("endless walk hidden here, and the way to the flag goes through it", walks.any(is_endless)),
     ("Every color you press", not pressed.is_empty()),
     ("The great ring descends for ever", openings.any(is_endless) and not walks.any(is_endless)),
     ("Seven nudges, and none to spare", puzzle.nudges == 7 and walks.size == 7),
