@@ -208,3 +208,22 @@ fn air_round_flag(tab: BrowserTab) -> List<TestColor> {
     tab.color_at(css("canvas"), pixel.x, pixel.y)
   })
 }
+
+test "clicking the flag doesn't nudge the spring onto the step behind it" {
+  tab = open("/?puzzle=switchback")
+  cloth = pixel_of(tab, 14, 4, 3, 5, offset: 0.05, lift: 0.8)
+  tab.point_at(css("canvas"), cloth.x, cloth.y)
+  tab.pointer_down()
+  tab.pointer_up()
+  expect headline(tab) == "5 nudges left"
+  expect tab.texts(css(".caption")) == ["This stone at 5 never moves."]
+}
+
+test "pointing at the spring names its own step, and not the one behind it" {
+  tab = open("/?puzzle=perpetual-motion")
+  play_out(tab, "v")
+  top = pixel_of(tab, 6, 2, 1, 6, offset: 0.13, lift: 0.57)
+  tab.point_at(css("canvas"), top.x, top.y)
+  expect tab.texts(css(".caption"))
+    == ["This green piston at 6 that points down has its partner at 1."]
+}
