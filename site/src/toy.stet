@@ -6,7 +6,6 @@ import ./rules/grid { Spot }
 import ./scene/brush { Brush }
 import ./scene/camera { Camera, Pixel }
 import ./scene/canvas { BrowserCanvas, Canvas }
-import ./scene/marks { is_on_invitation }
 import ./scene/scene { Scene }
 
 // The step that the mouse is over, or that a finger last touched.
@@ -37,14 +36,8 @@ pub view Toy() {
 }
 
 fn spot_under(event: PointerEvent) -> Spot? {
-  pixel = Pixel { x: event.x, y: event.y }
   camera = camera_for(event.width, event.height)
-  if play.choices.first_where(way => is_on_invitation(camera, play.stride, way, pixel))
-      is some(way) {
-    return play.game.board().spring.toward(way)
-  }
-
-  camera.spot_at(play.game.board().field, pixel)
+  scene(event.time_stamp / 1000.0).spot_at(camera, Pixel { x: event.x, y: event.y })
 }
 
 // Choosing a step next to the spring nudges it that way. Any other step just shows its partner.

@@ -44,6 +44,12 @@ pub fn Picture.color_at(self, pixel: Pixel) -> Text? {
   @marks.last_where(mark => mark.covers(pixel))?.color
 }
 
+// Which of these parts of the picture has the topmost shape here.
+pub fn Picture.part_at(self, parts: [Picture], pixel: Pixel) -> Int? {
+  top = try @marks.last_where(mark => mark.covers(pixel))
+  parts.find_where(part => part.marks.has(top))
+}
+
 pub data Label { middle: Pixel, text: Text }
 
 // The labels that stand out from what's under them, and that nothing has been painted over.

@@ -2,10 +2,10 @@
 import ../rules/grid { Direction, Spot }
 import ./base { draw_base, draw_surge }
 import ./brush { Brush }
-import ./camera { top_of }
+import ./camera { Camera, Pixel, top_of }
 import ./celebration { Celebration }
 import ./flag { draw_flag }
-import ./marks { draw_halo, draw_invitation, draw_link }
+import ./marks { draw_halo, draw_invitation, draw_link, is_on_invitation }
 import ./motion { Stride }
 import ./paint { gold }
 import ./spring { draw_spring, draw_spring_height }
@@ -38,6 +38,15 @@ pub fn Scene.draw(self, brush: Brush) {
   for direction in @choices { draw_invitation(brush, @stride, direction, @seconds) }
   if @inspected is some(spot) { draw_link(brush, @stride, spot) }
   if @celebration is some(celebration) { celebration.draw(brush) }
+}
+
+// The step that a player means by pointing at this pixel.
+pub fn Scene.spot_at(self, camera: Camera, pixel: Pixel) -> Spot? {
+  if @choices.first_where(way => is_on_invitation(camera, @stride, way, pixel)) is some(way) {
+    return @stride.before.spring.toward(way)
+  }
+
+  camera.spot_at(@stride.before.field, pixel)
 }
 
 fn Scene.draw_spot(self, brush: Brush, spot: Spot) {

@@ -197,6 +197,49 @@ test "pointing at a piston lights it and its partner, and strings beads between 
   }
 }
 
+// A picture of one step by itself, with whatever stands on it.
+fn Frame.part_for(self, spot: Spot) -> Picture {
+  var part = Picture()
+  brush = Brush { camera: @camera }
+  with Canvas = edit part {
+    @scene.draw_spot(brush, spot)
+    if spot == @board().spring {
+      draw_spring(brush, @scene.stride)
+      draw_spring_height(brush, @scene.stride)
+    }
+  }
+
+  part
+}
+
+// Expects, all over the frame, that pointing picks the step that's seen there, or else nothing.
+fn Frame.expect_picks_what_is_seen(self) {
+  spots = @spots()
+  parts = spots.map(spot => @part_for(spot))
+  for x in 0..900 by 17 {
+    for y in 0..700 by 17 {
+      pixel = Pixel { x: F64(x), y: F64(y) }
+
+      // A nudge button is small, so it takes a press that's just beside it too.
+      button =
+        @scene.choices.first_where(way => is_on_invitation(@camera, @scene.stride, way, pixel))
+      seen = if button is some(way) {
+        some(@board().spring.toward(way))
+      } else {
+        @picture.part_at(parts, pixel).map(index => spots[index])
+      }
+
+      expect (pixel, @scene.spot_at(@camera, pixel)) == (pixel, seen)
+    }
+  }
+}
+
+test "pointing anywhere picks what's seen there" {
+  set_time_limit(5m)
+  games = games_of(each(0..stages.size))
+  frame_of(at_rest(games[games.size / 2])).expect_picks_what_is_seen()
+}
+
 // The first puzzle's walk, in which the second step is from red at 6 onto blue at 5.
 fn first_walk_at(step: Int, beat: F64) -> Frame {
   game = games_of(0)[1]
