@@ -59,6 +59,7 @@ The generator runs the solver on every field that it grows, and hands out only o
 - What each tip says of its puzzle, for every way to win it.
 - What links open: 500 wild fields, every daily field of 2027 and 2028, and the ids of the eighteen puzzles. Three links are also opened in Chromium, to see that the page grows the same fields.
 - What the canvas shows. Tests record whole frames, and look at what's on top: each step's number, color and arrow, the spring and its number, the flag and the nudge buttons. They do that along every puzzle's solution, on wild fields, and for a low step among the tallest ones. The spring may hide the arrow that it stands on, and a nudge button may cover part of the flag. A few frames are read for the lit pair, the pipes, a step in motion and the celebrations.
+- That pointing picks the step that's seen there, with the spring or the flag on it, all over a frame of each puzzle. A nudge button also takes a press that's just beside it.
 - That a real canvas shows those frames, by some of its pixels in Chromium. Its digits are compared with each other, and their shapes were only checked by eye.
 - The animation, in which each pair adds up to 7 in every frame.
 - That the game is of the open puzzle, and the walk on show is its latest. That's checked after each event of every page test.

@@ -88,13 +88,3 @@ pub fn Camera.framing(field: Field, width: F64, height: F64) -> Camera {
   y = (height - scale * (low.y + high.y)) / 2.0
   Camera { scale, origin: Pixel { x, y } }
 }
-
-// The nearest step whose top is at this pixel.
-pub fn Camera.spot_at(self, field: Field, pixel: Pixel) -> Spot? {
-  hits = field.steps.keys().filter(spot => {
-    middle = @project(top_of(spot, F64(field.steps[spot].height)))
-    (pixel.x - middle.x).hypot((pixel.y - middle.y) / tilt_sin) <= step_radius * 1.1 * @scale
-  })
-
-  hits.max_by(spot => floor_at(spot).nearness())
-}

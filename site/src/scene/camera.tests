@@ -1,16 +1,5 @@
 import ../rules/campaign { stages }
 import ../rules/grid { Direction }
-import ../rules/notation { read_field }
-
-test "a piston at 1 can be picked out even when the steps all round it are at 6" {
-  field = read_field("6 6 6\n6 1 6\n6 6 6") else panic("that isn't a field")
-  camera = Camera.framing(field, 600.0, 400.0)
-  for spot, step in field.steps {
-    expect camera.spot_at(field, camera.project(top_of(spot, F64(step.height)))) == spot
-  }
-
-  expect camera.spot_at(field, Pixel { x: 2.0, y: 2.0 }) is none
-}
 
 test "every puzzle fits in a wide picture and in a tall one" {
   (width, height) = each((900.0, 300.0), (320.0, 700.0))

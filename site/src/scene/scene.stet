@@ -3,11 +3,13 @@ import ../rules/grid { Direction, Spot }
 import ./base { draw_base, draw_surge }
 import ./brush { Brush }
 import ./camera { Camera, Pixel, top_of }
+import ./canvas { Canvas }
 import ./celebration { Celebration }
 import ./flag { draw_flag }
 import ./marks { draw_halo, draw_invitation, draw_link, is_on_invitation }
 import ./motion { Stride }
 import ./paint { gold }
+import ./probe { Probe }
 import ./spring { draw_spring, draw_spring_height }
 import ./steps { draw_step }
 
@@ -22,19 +24,22 @@ pub data Scene {
   seconds: F64,
 }
 
-pub fn Scene.draw(self, brush: Brush) {
-  field = @stride.before.field
-  draw_base(brush, field)
-  draw_surge(brush, @stride)
+// Something that stands on the base, and may hide another. The flag is part of its step.
+type Piece = step(Spot) | spring
 
-  // The spring goes over everything else in the nearer of the rows that it's in.
+// From back to front. The spring goes over everything else in the nearer of the rows that it's in.
+fn Scene.pieces(self) -> List<Piece> {
   spring_row = max(@stride.before.spring.row, @stride.after.spring.row)
-  spots = field.steps.keys().sorted_by(spot => (spot.row, spot.column))
-  for spot in spots.filter(spot => spot.row <= spring_row) { @draw_spot(brush, spot) }
-  draw_spring(brush, @stride)
-  if @stride.beat == 0.0 { draw_spring_height(brush, @stride) }
-  for spot in spots.filter(spot => spot.row > spring_row) { @draw_spot(brush, spot) }
+  spots = @stride.before.field.steps.keys().sorted_by(spot => (spot.row, spot.column))
+  var pieces = spots.map(spot => Piece.step(spot))
+  pieces.insert(spots.count(spot => spot.row <= spring_row), :spring)
+  pieces
+}
 
+pub fn Scene.draw(self, brush: Brush) {
+  draw_base(brush, @stride.before.field)
+  draw_surge(brush, @stride)
+  for piece in @pieces() { @draw_piece(brush, piece) }
   for direction in @choices { draw_invitation(brush, @stride, direction, @seconds) }
   if @inspected is some(spot) { draw_link(brush, @stride, spot) }
   if @celebration is some(celebration) { celebration.draw(brush) }
@@ -46,7 +51,27 @@ pub fn Scene.spot_at(self, camera: Camera, pixel: Pixel) -> Spot? {
     return @stride.before.spring.toward(way)
   }
 
-  camera.spot_at(@stride.before.field, pixel)
+  // This asks the drawing itself, so that what's picked is what's seen.
+  topmost = try @pieces().last_where(piece => {
+    var probe = Probe { pixel }
+    with Canvas = edit probe { @draw_piece(Brush { camera }, piece) }
+    probe.is_hit
+  })
+
+  match topmost {
+    :step(spot) => spot
+    :spring => @stride.before.spring
+  }
+}
+
+fn Scene.draw_piece(self, brush: Brush, piece: Piece) {
+  match piece {
+    :step(spot) => @draw_spot(brush, spot)
+    :spring => {
+      draw_spring(brush, @stride)
+      if @stride.beat == 0.0 { draw_spring_height(brush, @stride) }
+    }
+  }
 }
 
 fn Scene.draw_spot(self, brush: Brush, spot: Spot) {
@@ -56,7 +81,7 @@ fn Scene.draw_spot(self, brush: Brush, spot: Spot) {
   if spot == @flag { draw_halo(brush, top_of(spot, height), step, gold.css()) }
   if @is_linked(@inspected, spot) {
     draw_halo(brush, top_of(spot, height), step, "white")
-  } else if @is_linked(@stride.after.spring, spot) {
+  } else if @stride.glow() > 0.0 and @is_linked(@stride.after.spring, spot) {
     draw_halo(brush, top_of(spot, height), step, "rgb(255 255 255 / {@stride.glow()})")
   }
 

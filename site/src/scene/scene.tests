@@ -240,6 +240,18 @@ test "pointing anywhere picks what's seen there" {
   frame_of(at_rest(games[games.size / 2])).expect_picks_what_is_seen()
 }
 
+test "a step at 1 can be picked out even when the steps all round it are at 6" {
+  field = read_field("6 6 6\n6 1 6\n6 6 6") else panic("that isn't a field")
+  spring = field.steps.keys()[each(0..9)]
+  scene = standing(Board { field, spring, heading: :right }, spring)
+  camera = Camera.framing(field, 600.0, 400.0)
+  for spot, step in field.steps {
+    expect scene.spot_at(camera, camera.project(top_of(spot, F64(step.height)))) == spot
+  }
+
+  expect scene.spot_at(camera, Pixel { x: 2.0, y: 2.0 }) is none
+}
+
 // The first puzzle's walk, in which the second step is from red at 6 onto blue at 5.
 fn first_walk_at(step: Int, beat: F64) -> Frame {
   game = games_of(0)[1]
