@@ -227,3 +227,12 @@ test "pointing at the spring names its own step, and not the one behind it" {
   expect tab.texts(css(".caption"))
     == ["This green piston at 6 that points down has its partner at 1."]
 }
+
+test "a caption doesn't follow the player into the next puzzle" {
+  tab = open("/?puzzle=perpetual-motion")
+  stone = pixel_of(tab, 6, 0, 0, 5)
+  tab.point_at(css("canvas"), stone.x, stone.y)
+  expect tab.texts(css(".caption")) == ["This stone at 5 never moves."]
+  tab.press("n")
+  expect tab.texts(css(".caption")) == []
+}
