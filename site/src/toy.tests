@@ -1,5 +1,5 @@
 import test_tabs { BrowserTab, TestColor, becomes_true, css, role, wait }
-import ./helpers { headline, open, pixel_of, play_out, status }
+import ./helpers { headline, open, pixel_of, play_out, status, title }
 import ./scene/camera { Pixel }
 
 with test_tabs
@@ -235,4 +235,29 @@ test "a caption doesn't follow the player into the next puzzle" {
   expect tab.texts(css(".caption")) == ["This stone at 5 never moves."]
   tab.press("n")
   expect tab.texts(css(".caption")) == []
+}
+
+// The first three puzzles all have a step at the place that this picks.
+test "a puzzle opens with no step picked, however it's reached" {
+  tab = open("/")
+  tab.press("n")
+  step = pixel_of(tab, 2, 0, 1, 1)
+  if each(false, true) {
+    tab.finger_down(css("canvas"), step.x, step.y)
+    tab.finger_up()
+  } else {
+    tab.point_at(css("canvas"), step.x, step.y)
+  }
+
+  expect tab.texts(css(".caption")) == ["This blue piston at 1 has its partner at 6."]
+  match each(0, 1, 2) {
+    0 => tab.press("n")
+    1 => tab.back()
+    else => {
+      tab.press("p")
+      tab.press_in(css(".tile", showing: "Give and Take"), "enter")
+    }
+  }
+
+  expect title(tab) != "Three Ways Down" and tab.texts(css(".caption")) == []
 }
