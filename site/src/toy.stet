@@ -11,7 +11,13 @@ import ./scene/scene { Scene }
 // The step that the mouse is over, or that a finger last touched.
 var pointed_at: Spot? = none
 
-// The puzzle may have changed since, and the new one may have a gap there.
+task forget_step {
+  restart on play.stage.id
+
+  @pointed_at = none
+}
+
+// A new puzzle may be drawn before that task has run, and may have a gap there.
 live is_on_step = @pointed_at is some(spot) and play.game.board().field.steps.has(spot)
 live inspected: Spot? = if @is_on_step and not play.is_walking { @pointed_at } else { none }
 
