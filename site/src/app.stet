@@ -6,7 +6,10 @@ import ./overlay
 import ./panel { Brief, Controls, Report }
 import ./picker { Picker }
 import ./sound
+import ./speaker { BrowserSpeaker, Speaker }
 import ./toy { Toy }
+
+with Speaker = BrowserSpeaker {}
 
 view Page() {
   <div class="page dark" on.keydown={commands.press(event)}>

@@ -14,6 +14,7 @@ import ./rules/walk { walk_from }
 import ./scene/celebration { Celebration }
 import ./scene/motion { Cue, Playback, Stride }
 import ./sound
+import ./speaker
 
 pub var stage = campaign.stages[0]
 pub var game = Game(campaign.stages[0].puzzle)
@@ -53,7 +54,7 @@ pub fn begin(take next: Stage) {
 
 pub fn nudge(direction: Direction) {
   outcome = try_nudge(direction)
-  if outcome != :ignored { sound.wake() }
+  if outcome != :ignored { speaker.wake() }
   if outcome == :refused { sound.refuse() }
 }
 

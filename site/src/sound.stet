@@ -1,8 +1,8 @@
 // The toy's noises. Each height has a note, so a walk plays a falling tune.
-import browser
 import storage
 import ./rules/field { Height }
 import ./rules/walk { Ending }
+import ./speaker { Note, Speaker }
 
 // A pentatonic scale, in hertz, from the lowest step to the highest.
 const scale = [261.63, 293.66, 329.63, 392.0, 440.0, 523.25]
@@ -10,14 +10,7 @@ const scale = [261.63, 293.66, 329.63, 392.0, 440.0, 523.25]
 live muted = storage.slot("spring-muted", false)
 pub live is_on = not @muted.value
 
-// A browser allows sound only after a click or a key press, so this is made by the first nudge.
-var audio: AudioContext? = none
-
 pub fn toggle() { @muted.set(@is_on) }
-
-pub fn wake() {
-  if @audio is none and window.supports("AudioContext") { @audio = AudioContext() }
-}
 
 pub fn land(height: Height) { tone(scale[height - 1], 0.45) }
 
@@ -36,24 +29,11 @@ pub fn cheer(ending: Ending) {
 }
 
 fn tone(hertz: F64, seconds: F64, delay: F64 = 0.0, glide: F64 = 1.0) {
-  if @is_on and @audio is some(context) { ring(context, hertz, seconds, delay, glide) }
+  if @is_on { ring(Note { hertz, seconds, delay, glide }) }
 }
 
-// The pitch is multiplied by `glide` as the note fades.
-fn ring(context: AudioContext, hertz: F64, seconds: F64, delay: F64, glide: F64) {
-  // No test can hear. This is how one notices a note that's played while the sound is off.
+fn ring(note: Note) {
   tested claim @is_on
 
-  start = context.current_time + delay
-  voice = OscillatorNode(context, type: :triangle)
-  voice.frequency.set_value_at_time(hertz, start)
-  voice.frequency.exponential_ramp_to_value_at_time(hertz * glide, start + seconds)
-  volume = GainNode(context)
-  volume.gain.set_value_at_time(0.001, start)
-  volume.gain.exponential_ramp_to_value_at_time(0.16, start + 0.01)
-  volume.gain.exponential_ramp_to_value_at_time(0.001, start + seconds)
-  voice.connect(volume)
-  volume.connect(context.destination)
-  voice.start(start)
-  voice.stop(start + seconds)
+  Speaker.ring(note)
 }

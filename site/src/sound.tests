@@ -1,0 +1,17 @@
+import test_tabs { wait }
+import ./helpers { open, play_out }
+
+type Ear { heard: List<Note> = [] }
+
+Ear is Speaker {
+  fn ring(edit self, note: Note) { @heard.push(note) }
+}
+
+// The first walk lands on 1, 5, 3, 1 and 5, and rebounds from each 1.
+test "a walk plays each landing and rebound, and then a cheer" with test_tabs, Speaker = Ear {} {
+  tab = open("/")
+  tab.press("right")
+  wait(6s)
+  expect Speaker.heard.map(note => note.hertz.round())
+    == [262.0, 130.0, 440.0, 330.0, 262.0, 130.0, 440.0, 523.0, 659.0, 784.0, 1047.0]
+}
