@@ -15,3 +15,11 @@ test "a walk plays each landing and rebound, and then a cheer" with test_tabs, S
   expect Speaker.heard.map(note => note.hertz.round())
     == [262.0, 130.0, 440.0, 330.0, 262.0, 130.0, 440.0, 523.0, 659.0, 784.0, 1047.0]
 }
+
+test "turning the sound off cuts a cheer short" with test_tabs, Speaker = Ear {} {
+  tab = open("/?puzzle=perpetual-motion")
+  play_out(tab, "v")
+  tab.press("m")
+  wait(2s)
+  expect Speaker.heard.size == 1
+}
