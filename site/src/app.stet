@@ -11,6 +11,9 @@ import ./toy { Toy }
 
 with Speaker = BrowserSpeaker {}
 
+// Nothing plays a note without going through the switch for the sound.
+claim never uses Speaker.ring except [sound.ring]
+
 view Page() {
   <div class="page dark" on.keydown={commands.press(event)}>
     <Header/>

@@ -33,7 +33,9 @@ fn tone(hertz: F64, seconds: F64, delay: F64 = 0.0, glide: F64 = 1.0) {
 }
 
 fn ring(note: Note) {
+  // A note only ever begins while the sound is on.
   tested claim @is_on
+  proved require note.delay == 0.0
 
   Speaker.ring(note)
 }
