@@ -65,7 +65,7 @@ The generator runs the solver on every field that it grows, and hands out only o
 - That the game is of the open puzzle, and the walk on show is its latest. That's checked after each event of every page test.
 - The page's words, keys, clicks, taps, links, saved progress and fit on a phone, and reading fields from their notation.
 
-The moment of each sound is tested, and that none is played while the sound is off. No test hears them, and nobody has listened to them.
+The moment of each sound is tested, as are one walk's notes, and that no note begins while the sound is off. Those tests stop at the port in speaker.stet, and nobody has listened to the real thing.
 
 ## The code
 

@@ -18,24 +18,29 @@ pub fn rebound() { tone(130.0, 0.4, glide: 5.0) }
 
 pub fn refuse() { tone(120.0, 0.14, glide: 0.7) }
 
-pub fn cheer(ending: Ending) {
+// Each note waits for its turn here, so that turning the sound off stops the rest.
+pub action cheer(ending: Ending) {
+  restart if running
+
   heights: List<Int> = if ending == :endless {
     [6, 4, 2, 6, 4, 2, 6, 4, 2, 6]
   } else {
     [1, 3, 4, 6]
   }
 
-  for index, height in heights { tone(2.0 * scale[height - 1], 0.6, delay: 0.1 * F64(index)) }
+  for height in heights {
+    tone(2.0 * scale[height - 1], 0.6)
+    await sleep(100ms)
+  }
 }
 
-fn tone(hertz: F64, seconds: F64, delay: F64 = 0.0, glide: F64 = 1.0) {
-  if @is_on { ring(Note { hertz, seconds, delay, glide }) }
+fn tone(hertz: F64, seconds: F64, glide: F64 = 1.0) {
+  if @is_on { ring(Note { hertz, seconds, glide }) }
 }
 
 fn ring(note: Note) {
   // A note only ever begins while the sound is on.
   tested claim @is_on
-  proved require note.delay == 0.0
 
   Speaker.ring(note)
 }

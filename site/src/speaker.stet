@@ -1,8 +1,8 @@
 // Turns a note into sound. It's a port so that tests can listen.
 import browser
 
-// The pitch is multiplied by `glide` as the note fades.
-pub data Note { hertz: F64, seconds: F64, delay: F64 = 0.0, glide: F64 = 1.0 }
+// A note begins at once. Its pitch is multiplied by `glide` as it fades.
+pub data Note { hertz: F64, seconds: F64, glide: F64 = 1.0 }
 
 pub port Speaker {
   ring(note: Note)
@@ -23,7 +23,7 @@ pub BrowserSpeaker is Speaker {
 
 fn sound_out(note: Note) {
   context = @audio else return
-  start = context.current_time + note.delay
+  start = context.current_time
   voice = OscillatorNode(context, type: :triangle)
   voice.frequency.set_value_at_time(note.hertz, start)
   voice.frequency.exponential_ramp_to_value_at_time(note.hertz * note.glide, start + note.seconds)
