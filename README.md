@@ -76,6 +76,6 @@ The moment of each sound is tested, as are one walk's notes, and that no note be
 | play.stet, journey.stet, progress.stet | The game in progress, which puzzle is open, and what's saved |
 | app.stet and the rest | The views, the words, the keys and the sound |
 
-Progress is saved under each puzzle's title, and a generated field depends on every detail of rules/generator.stet. So renaming a puzzle loses its medals, and changing the generator changes what old links open. rules/catalog.tests fails on either. It may also fail after an upgrade of Stet, which doesn't promise that `chance` and `choice` keep their answers for a seed.
+Progress is saved under each puzzle's title, and a generated field depends on every detail of rules/generator.stet. So renaming a puzzle loses its medals, and changing the generator changes what old links open. rules/catalog.tests fails on either.
 
 The page uses Stet's look, icons, dialogs, tooltips and shortcuts. It leaves out extra/undo, since a game is already a list of its walks, and toasts, since the messages belong beside the nudges, where they stay until the next move.

@@ -28,6 +28,14 @@ pub fn generate(seed: Int) -> Puzzle? {
   none
 }
 
+// Links depend on every draw. Stet keeps `float` and `below` the same from one release to the next,
+// and doesn't promise that of its own `chance` and `choice`.
+fn chance(edit rng: Rng, probability: F64) -> Bool { rng.float() < probability }
+
+fn choice<T: Copy>(edit rng: Rng, items: [T]) -> T? {
+  if items.is_empty() { none } else { items[rng.below(items.size)] }
+}
+
 fn grow_field(edit rng: Rng) -> Board {
   spring = Spot { column: rng.below(columns), row: rng.below(rows) }
   var steps = Map<Spot, Step>()
@@ -47,8 +55,9 @@ fn board_of(steps: Map<Spot, Step>, spring: Spot) -> Board {
 // Stopping early now and then is what gives the field its forks and its dead ends.
 fn wander(start: Board, edit rng: Rng) -> Board {
   var board = start
-  while not rng.chance(0.12) {
-    direction = rng.choice(Direction.all.filter(way => board.facing(way).can_step())) else break
+  while not chance(edit rng, 0.12) {
+    direction =
+      choice(edit rng, Direction.all.filter(way => board.facing(way).can_step())) else break
     board = walk_from(board.facing(direction), nowhere).last()
   }
 
@@ -60,11 +69,11 @@ fn extend(edit steps: Map<Spot, Step>, board: Board, edit rng: Rng, may_turn: Bo
   height = Height.of(board.height() - 1) else return
   gaps = gaps_in(steps)
   direction =
-    rng.choice(Direction.all.filter(way => gaps.has(board.spring.toward(way)))) else return
+    choice(edit rng, Direction.all.filter(way => gaps.has(board.spring.toward(way)))) else return
   if may_turn
       and direction != board.heading
       and board.underfoot().arrow is none
-      and rng.chance(0.4) {
+      and chance(edit rng, 0.4) {
     steps[board.spring].arrow = direction
   }
 
@@ -72,16 +81,16 @@ fn extend(edit steps: Map<Spot, Step>, board: Board, edit rng: Rng, may_turn: Bo
   steps[spot] = Step { height }
 
   // A stone at 1 would strand the spring, and so would a piston at 2, which sinks to 1.
-  if height == lowest or (height != lowest + 1 and rng.chance(0.75)) {
+  if height == lowest or (height != lowest + 1 and chance(edit rng, 0.75)) {
     add_partner(edit steps, spot, edit rng)
   }
 }
 
 // Turns a stone into a piston, if there's a color and a gap to spare.
 fn add_partner(edit steps: Map<Spot, Step>, spot: Spot, edit rng: Rng) {
-  color =
-    rng.choice(Color.all.filter(color => steps.all((_, step) => step.color != color))) else return
-  gap = rng.choice(gaps_in(steps)) else return
+  color = choice(edit rng, Color.all.filter(color => steps.all((_, step) => step.color != color)))
+    else return
+  gap = choice(edit rng, gaps_in(steps)) else return
   steps[spot].color = color
   steps[gap] = Step { height: pair_total - steps[spot].height, color }
 }
