@@ -13,6 +13,13 @@ Nudge with the arrow keys or the buttons, or click a step next to the spring. Po
 
 It's written in Stet, whose pages are experimental. It has only been tried in Chromium.
 
+## Questions for the owner
+
+- **Should a flag count before its walk has been watched?** Today it counts when the walk ends or is skipped, so leaving or reloading during a winning walk gives no medal. It could count at the nudge.
+- **Should a game last through a reload?** Today only medals and the sound's switch are kept. A reload, or N and then Back, starts the puzzle over.
+- **Should a bad link say so?** Today it quietly opens the first puzzle that's left.
+- **Should a tap on a piston that the spring can step onto show its partner first?** Today it nudges at once, so a finger can't light that pair from that end. A keyboard can't light a pair at all, and goes by colors, plates and pipes.
+
 ## The rules
 
 1. The spring only steps onto a step that's exactly one level lower than its own, and walks on for as long as there's one ahead. A nudge is no exception. One that can't be taken costs nothing.
@@ -40,14 +47,14 @@ These hold for every field, in calls that return.
 
 The small helpers that these claims are worded with, such as `Board.facing`, `Game.board` and `Walk.last`, have claims of their own.
 
-These are proved of the handlers in play.stet, on Stet's experimental model of a page.
+These are proved of the functions that change the game in play.stet, on Stet's experimental model of a page.
 
-- A nudge that the rules allow is spent, and its own walk is played back. Any other changes nothing in the game, and nor does one that comes during a walk.
+- A nudge that the rules allow is spent, and its own walk begins to play. That it plays to the end is only tested. Any other nudge changes nothing in the game, and nor does one that comes during a walk.
 - Undo, Start over and opening a puzzle do just that, and stop any walk or celebration. A hint, Skip and the passing of time never change the game.
 - When a walk is finished or skipped, a celebration begins if it ended at the flag or as endless, and not otherwise.
 - No handler can give a medal that the game hasn't earned, or give it to another puzzle. That an earned one is given and saved is only tested.
 
-Those proofs stop at the page's state. Which key or click calls which handler, and all that's drawn or said, is only tested.
+Those proofs stop at the page's state. The code that leads from a key, a click or a frame to those functions is only tested, including `nudge`, `finish_walk` and `advance_walk`, which add the sound and the saving. So is all that's drawn or said.
 
 ## What's checked as it runs
 
