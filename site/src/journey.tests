@@ -75,7 +75,7 @@ test "flags that are won in two tabs are both kept" {
   expect first.is_visible("2 of 18 flags reached")
 }
 
-test "leaving in the middle of a winning walk gives neither puzzle a flag" {
+test "leaving in the middle of a winning walk gives its puzzle the flag, and not the next one" {
   tab = open("/")
   tab.press("right")
   tab.click("Puzzles")
@@ -83,7 +83,8 @@ test "leaving in the middle of a winning walk gives neither puzzle a flag" {
   wait(5s)
   expect title(tab) == "Hairpin" and headline(tab) == "2 nudges left"
   tab.press("p")
-  expect tab.is_visible("0 of 18 flags reached")
+  expect tab.is_visible("1 of 18 flags reached")
+  expect tab.texts(css(".tile:has([aria-label='Flag found']) strong")) == ["One Good Push"]
 }
 
 test "Back returns to the puzzle before, even if that has been won since" {
