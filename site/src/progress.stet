@@ -9,6 +9,13 @@ Achievements is Json
 
 live saved = storage.slot("spring-progress", Achievements {})
 
+// Whatever the game has earned is already saved, so there's no moment at which leaving loses it.
+tested claim if play.game.is_won() { has_flag(play.stage.id) }
+
+tested claim if play.game.walks.any(walk => walk.ending == :endless) {
+  has_endless_walk(play.stage.id)
+}
+
 pub fn has_flag(id: Str) -> Bool { @saved.value.flags.has(id) }
 
 pub fn has_endless_walk(id: Str) -> Bool { @saved.value.endless_walks.has(id) }

@@ -1,5 +1,10 @@
-import test_tabs { BrowserTab, css, wait }
+import test_tabs { BrowserTab, becomes_true, css, wait }
 import ./helpers { headline, open, title }
+import ./rules/catalog
+import ./rules/game { Game }
+import ./rules/solver { winning_nudge }
+import ./rules/stage { Stage }
+import ./rules/walk { Ending, Walk }
 
 with test_tabs
 
@@ -49,4 +54,77 @@ test "leaving a walk that would have come to rest earns nothing" {
   tab.press("n")
   tab.press("p")
   expect tab.is_visible("0 of 18 flags reached") and tab.count(css(".earned")) == 0
+}
+
+// Every way for a walk to stop being shown.
+type Exit = watch | skip | undo | start_over | next_puzzle | list | back | reload
+
+// Stops the walk, and ends up at the same puzzle again.
+fn leave(tab: BrowserTab, exit: Exit) {
+  match exit {
+    :watch => expect becomes_true(20s, () => tab.is_disabled("Skip"))
+    :skip => tab.press("s")
+    :undo => tab.press("z")
+    :start_over => tab.press("r")
+    :next_puzzle => {
+      tab.press("n")
+      tab.back()
+    }
+    :list => {
+      tab.press("p")
+      tab.click(css(".tile", showing: "Hairpin"))
+      tab.back()
+    }
+    :back => {
+      tab.back()
+      tab.forward()
+    }
+    :reload => tab.reload()
+  }
+}
+
+// The medals of someone whose nudges in this puzzle have led to these endings.
+fn medals_for(stage: Stage, endings: [Ending]) -> List<Text> {
+  var labels: List<Text> = [if endings.has(:at_flag) { "Flag found" } else { "Flag still to find" }]
+  if stage.has_endless_walk {
+    labels.push(
+      if endings.has(:endless) { "Endless walk found" } else { "Endless walk still to find" }
+    )
+  }
+
+  labels
+}
+
+// The walks of one way to win.
+fn winning_walks(stage: Stage) -> List<Walk> {
+  var game = Game(stage.puzzle)
+  while not game.is_won() {
+    direction = winning_nudge(game.board(), stage.puzzle.flag, game.nudges_left())
+    expect game.nudge(direction else panic("{stage.id} can't be won"))
+  }
+
+  game.walks
+}
+
+// Perpetual Motion's endless walk is on the way to its flag, so it's taken again with its medal
+// won.
+test "a medal is hidden during the walk that earns it, and kept however that's left" {
+  set_time_limit(3m)
+  (id, exit) = (each("perpetual-motion", "wild-7", "daily-2027-01-08"), each(Exit.all))
+  stage = catalog.find(id) else panic("{id} opens nothing")
+  tab = open("/?puzzle=seesaw")
+  tab.visit("/?puzzle={id}")
+  var endings = List<Ending>()
+  walks = winning_walks(stage)
+  for last, earning in walks {
+    if earning.ending == :at_rest { continue }
+    tab.press("r")
+    for index, walk in walks[..=last] {
+      tab.press(walk.direction().name)
+      expect tab.is_enabled("Skip") and medals(tab) == medals_for(stage, endings)
+      endings.push(walk.ending)
+      leave(tab, if index == last { exit } else { :skip })
+      expect (id, exit, medals(tab)) == (id, exit, medals_for(stage, endings))
+    }
+  }
 }
