@@ -15,7 +15,6 @@ It's written in Stet, whose pages are experimental. It has only been tried in Ch
 
 ## Questions for the owner
 
-- **Should a flag count before its walk has been watched?** Today it counts when the walk ends or is skipped, so leaving or reloading during a winning walk gives no medal. It could count at the nudge.
 - **Should a game last through a reload?** Today only medals and the sound's switch are kept. A reload, or N and then Back, starts the puzzle over.
 - **Should a bad link say so?** Today it quietly opens the first puzzle that's left.
 - **Should a tap on a piston that the spring can step onto show its partner first?** Today it nudges at once, so a finger can't light that pair from that end. A keyboard can't light a pair at all, and goes by colors, plates and pipes.
@@ -30,6 +29,12 @@ It's written in Stet, whose pages are experimental. It has only been tried in Ch
 6. A walk that comes back to an identical board is stopped as endless, and celebrated. The board is every height, with the spring's place and heading. Play can go on from there.
 
 Rules 3 and 4 aren't in SPEC.md. If a landing could only ever lower the spring, it could never reach a higher flag or repeat a board. The spec doesn't say what happens at the bottom of a piston's travel, so that's where the way up is. The pointed steps let a single walk close a loop.
+
+## Medals, links and messages
+
+- A medal is earned and saved at the nudge whose walk ends at the flag, or as endless, in any puzzle. It's kept whatever happens during that walk.
+- While a walk is being shown, its puzzle's medals look as they did before the nudge, beside the title and in the list of puzzles and its count. The celebration comes at the walk's end, and not at all for a walk that was left.
+- An address with no puzzle in it opens the first puzzle that's left. So reloading that address after a winning nudge opens the next one.
 
 ## What's proved
 
@@ -69,7 +74,8 @@ The generator runs the solver on every field that it grows, and hands out only o
 - That pointing picks the step that's seen there, with the spring or the flag on it, all over a frame of each puzzle. A nudge button also takes a press that's just beside it.
 - That a real canvas shows those frames, by some of its pixels in Chromium. Its digits are compared with each other, and their shapes were only checked by eye.
 - The animation, in which each pair adds up to 7 in every frame.
-- That the game is of the open puzzle, and the walk on show is its latest. That's checked after each event of every page test.
+- That the game is of the open puzzle, that the walk on show is its latest, and that every medal which it has earned is already saved. That's checked after each event of every page test.
+- That a new medal is hidden during its walk, and kept after each way of leaving it, in a written, a wild and a daily puzzle.
 - The page's words, keys, clicks, taps, links, saved progress and fit on a phone, and reading fields from their notation.
 
 The moment of each sound is tested, as are one walk's notes, and that no note begins while the sound is off. Those tests stop at the port in speaker.stet, and nobody has listened to the real thing.

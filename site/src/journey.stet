@@ -12,7 +12,7 @@ live wanted = router.query("puzzle")
 
 // This is none for a generated puzzle.
 pub live position = stages.find_where(stage => stage.id == play.stage.id)
-pub live flag_count = stages.count(stage => progress.has_flag(stage.id))
+pub live flag_count = stages.count(stage => progress.shows_flag(stage.id))
 
 task follow_address {
   restart on @wanted

@@ -54,12 +54,12 @@ view Tile(stage: Stage, on.click) {
 
 pub view Medals(stage: Stage) {
   <span class="medals">
-    <Medal icon={icons.flag} name="Flag" is_earned={progress.has_flag(stage.id)}/>
+    <Medal icon={icons.flag} name="Flag" is_earned={progress.shows_flag(stage.id)}/>
     if stage.has_endless_walk {
       <Medal
         icon={icons.infinity}
         name="Endless walk"
-        is_earned={progress.has_endless_walk(stage.id)}
+        is_earned={progress.shows_endless_walk(stage.id)}
       />
     }
   </span>

@@ -54,6 +54,7 @@ pub fn begin(take next: Stage) {
 
 pub fn nudge(direction: Direction) {
   outcome = try_nudge(direction)
+  if outcome == :taken { progress.record_nudge() }
   if outcome != :ignored { speaker.wake() }
   if outcome == :refused { sound.refuse() }
 }
@@ -134,8 +135,6 @@ fn settle() {
 // Jumps to the end of the walk that's being shown.
 pub fn finish_walk() {
   if not stop_walk() { return }
-  if @is_won { progress.add_flag(@stage.id) }
-  if @is_endless { progress.add_endless_walk(@stage.id) }
   if @celebration is some(cheer) { sound.cheer(cheer.walk.ending) }
 }
 

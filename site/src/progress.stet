@@ -9,6 +9,9 @@ Achievements is Json
 
 live saved = storage.slot("spring-progress", Achievements {})
 
+// What was saved just before the latest nudge.
+var before_nudge = Achievements {}
+
 // Whatever the game has earned is already saved, so there's no moment at which leaving loses it.
 tested claim if play.game.is_won() { has_flag(play.stage.id) }
 
@@ -18,16 +21,37 @@ tested claim if play.game.walks.any(walk => walk.ending == :endless) {
 
 pub fn has_flag(id: Str) -> Bool { @saved.value.flags.has(id) }
 
-pub fn has_endless_walk(id: Str) -> Bool { @saved.value.endless_walks.has(id) }
+fn has_endless_walk(id: Str) -> Bool { @saved.value.endless_walks.has(id) }
+
+// Views ask these, since a new medal would give away how the walk that's being shown ends.
+pub fn shows_flag(id: Str) -> Bool {
+  if is_held_back(id) { @before_nudge.flags.has(id) } else { has_flag(id) }
+}
+
+pub fn shows_endless_walk(id: Str) -> Bool {
+  if is_held_back(id) { @before_nudge.endless_walks.has(id) } else { has_endless_walk(id) }
+}
+
+fn is_held_back(id: Str) -> Bool { play.is_walking and id == play.stage.id }
+
+// Saves whatever the nudge that has just been taken has earned.
+pub fn record_nudge() {
+  @before_nudge = @saved.value
+  match play.game.walks.last()?.ending {
+    some(:at_flag) => add_flag(play.stage.id)
+    some(:endless) => add_endless_walk(play.stage.id)
+    else => {}
+  }
+}
 
 // No handler can give a medal that hasn't been earned, or give one to the wrong puzzle.
-pub fn add_flag(id: Text) {
+fn add_flag(id: Text) {
   proved require id == play.stage.id and play.game.is_won()
 
   @saved.change(it => if not it.flags.has(id) { it.flags.push(id) })
 }
 
-pub fn add_endless_walk(id: Text) {
+fn add_endless_walk(id: Text) {
   proved require id == play.stage.id and play.game.walks.last()?.ending == :endless
 
   @saved.change(it => if not it.endless_walks.has(id) { it.endless_walks.push(id) })

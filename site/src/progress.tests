@@ -1,5 +1,5 @@
 import test_tabs { BrowserTab, becomes_true, css, wait }
-import ./helpers { headline, open, title }
+import ./helpers { headline, open, play_out, title }
 import ./rules/catalog
 import ./rules/game { Game }
 import ./rules/solver { winning_nudge }
@@ -127,4 +127,48 @@ test "a medal is hidden during the walk that earns it, and kept however that's l
       expect (id, exit, medals(tab)) == (id, exit, medals_for(stage, endings))
     }
   }
+}
+
+test "the list of puzzles doesn't give a walk's ending away, and catches up when it's over" {
+  tab = open("/")
+  tab.press("right")
+  tab.press("p")
+  expect tab.is_visible("0 of 18 flags reached") and tab.count(css(".earned")) == 0
+  wait(5s)
+  expect tab.is_visible("1 of 18 flags reached") and tab.count(css(".tile .earned")) == 1
+}
+
+test "a flag that was already won stays on show while it's won again" {
+  tab = open("/")
+  play_out(tab, ">")
+  tab.press("r")
+  tab.press("right")
+  expect tab.is_enabled("Skip") and medals(tab) == ["Flag found"]
+}
+
+test "the bare address moves on from a puzzle as soon as its winning nudge is made" {
+  tab = open("/")
+  tab.press("right")
+  tab.reload()
+  expect title(tab) == "Three Ways Down"
+}
+
+test "two tabs whose walks overlap both keep their medals, and each hides only its own" {
+  (first, second) = (open("/"), open("/?puzzle=the-long-way-round"))
+  first.press("right")
+  second.press("right")
+  first.press("p")
+  expect first.is_visible("1 of 18 flags reached")
+  expect first.texts(css(".tile:has(.earned) strong")) == ["The Long Way Round"]
+  second.close()
+  first.reload()
+  first.press("p")
+  expect first.is_visible("2 of 18 flags reached")
+}
+
+test "a puzzle can still be won when its medal can't be saved" {
+  tab = open("/")
+  tab.set_storage_full(true)
+  play_out(tab, ">")
+  expect headline(tab) == "You reached the flag!" and medals(tab) == ["Flag found"]
 }

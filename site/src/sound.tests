@@ -23,3 +23,15 @@ test "turning the sound off cuts a cheer short" with test_tabs, Speaker = Ear {}
   wait(2s)
   expect Speaker.heard.size == 1
 }
+
+// Only a cheer goes above the top of the scale.
+test "a walk that was left is never cheered" with test_tabs, Speaker = Ear {} {
+  (address, nudge) = each(("/", "right"), ("/?puzzle=perpetual-motion", "down"))
+  key = each("n", "z", "r", "s")
+  tab = open(address)
+  tab.press(nudge)
+  wait(1s)
+  tab.press(key)
+  wait(6s)
+  expect Speaker.heard.any(note => note.hertz > 524.0) == (key == "s")
+}
