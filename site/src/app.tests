@@ -173,3 +173,12 @@ test "there's no hint during a walk, or after the flag" {
   tab.press("h")
   expect status(tab).starts_with("It took 3 steps")
 }
+
+test "an endless walk is reported by its lap, and a win by every step taken" {
+  tab = open("/?puzzle=perpetual-motion")
+  play_out(tab, "v")
+  expect status(tab) == "An endless walk! The same board comes back every 6 steps. Which way now?"
+  expect tab.name_of(css("canvas")).starts_with("The spring is in row 2, column 3.")
+  play_out(tab, ">")
+  expect status(tab).starts_with("It took 8 steps")
+}

@@ -26,3 +26,11 @@ test "a refusal gives the heights as they are now" {
   expect explain_refusal(after(2, [:up]).board().facing(:left))
     == "The spring is at 1, and no step is lower than that."
 }
+
+test "the steps that only lead into a ring aren't counted in its lap" {
+  (game, taken, lap) =
+    each((after(15, [:right, :up]), 8, 6), (after(12, [:left]), 9, 8), (after(17, [:up]), 12, 12))
+  expect game.walks.last()?.step_count() == taken
+  expect describe(game)
+    .starts_with("An endless walk! The same board comes back every {lap} steps. ")
+}

@@ -101,7 +101,7 @@ test "an endless walk is stopped and cheered, and play goes on from there" {
   expect tab.is_visible(role(:img, "Endless walk still to find"))
   tab.press("down")
   expect becomes_true(10s, () => status(tab) != "Down it goes…")
-  expect status(tab) == "An endless walk! The same board came back after 7 steps. Which way now?"
+  expect status(tab) == "An endless walk! The same board comes back every 6 steps. Which way now?"
   expect tab.is_visible(role(:img, "Endless walk found"))
   wait(1s)
   cheering = cross_section(tab)
