@@ -34,3 +34,35 @@ test "the steps that only lead into a ring aren't counted in its lap" {
   expect describe(game)
     .starts_with("An endless walk! The same board comes back every {lap} steps. ")
 }
+
+// This game, and every one that more nudges can make of it.
+fn games_from(game: Game) -> List<Game> {
+  var games: List<Game> = [copy game]
+  for direction in game.choices() {
+    var next = copy game
+    expect next.nudge(direction)
+    games.append(games_from(next))
+  }
+
+  games
+}
+
+// Lets the spring walk on, and counts its steps until the board is the same again.
+fn steps_until_back(start: Board) -> Int {
+  var board = copy start, count = 0
+  loop {
+    board = board.next() else panic("an endless walk has stopped")
+    count += 1
+    if board == start { return count }
+  }
+}
+
+test "every endless walk of the campaign is given the fewest steps that bring its board back" {
+  games = stages.flat_map(stage => games_from(Game(stage.puzzle)))
+  endless = games.filter(game => game.walks.last()?.ending == :endless)
+  expect not endless.is_empty()
+  for game in endless {
+    numbers = describe(game).words().list().filter_map(word => word.to_int())
+    expect numbers == [steps_until_back(game.board())]
+  }
+}
