@@ -34,6 +34,7 @@ Rules 3 and 4 aren't in SPEC.md. If a landing could only ever lower the spring, 
 
 - A medal is earned and saved at the nudge whose walk ends at the flag, or as endless, in any puzzle. It's kept whatever happens during that walk.
 - While a walk is being shown, its puzzle's medals look as they did before the nudge, beside the title and in the list of puzzles and its count. The celebration comes at the walk's end, and not at all for a walk that was left.
+- An endless walk is reported by its lap, which is the count of steps between the two identical boards. The total after a win counts every step taken.
 - An address with no puzzle in it opens the first puzzle that's left. So reloading that address after a winning nudge opens the next one.
 
 ## What's proved
@@ -44,6 +45,7 @@ These hold for every field, in calls that return.
 - A landing moves that piston and its partner as rules 2 and 3 say, and nothing else.
 - The spring takes a step exactly when the one ahead is one level lower. It never gains height except by a rebound.
 - Every walk is stopped: at the flag, at the first board that comes back, or where there's no step to take. It's called endless exactly when a board has come back, and equal boards lead to equal boards, so it really would have gone on for ever.
+- An endless walk's lap is the fewest steps after which its last board would come back. That the message gives this number is only tested, for every endless walk of the eighteen puzzles.
 - Every puzzle's flag begins higher than its spring.
 - A game never uses more than its nudges, or spends one without moving. It offers and accepts exactly the nudges that the rules allow, and Undo takes back just the last one. It's won exactly when a walk has ended at the flag, and no nudge follows that.
 - The solver finds a nudge that can still win whenever there is one, and never offers one that can't.

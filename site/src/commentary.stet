@@ -9,11 +9,11 @@ pub fn describe(game: Game) -> Text {
   if game.is_won() { return describe_win(game) }
   walk = game.walks.last()
     else return "Get to the flag. Nudge the spring onto a step that's one level lower."
-  steps = walk.step_count().with_noun("step", "steps")
   if walk.ending == :endless {
-    return "An endless walk! The same board came back after {steps}. {outlook(game)}"
+    return "An endless walk! The same board comes back every {walk.lap().size} steps. {outlook(game)}"
   }
 
+  steps = walk.step_count().with_noun("step", "steps")
   "The spring took {steps}, and rests at {game.board().height()}. {outlook(game)}"
 }
 

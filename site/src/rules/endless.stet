@@ -1,10 +1,11 @@
-// Two proofs about endless walks. None of this is built into the page.
+// Three proofs about endless walks. None of this is built into the page.
 //
 // The first is that every walk is stopped. A field only has so many boards, and each step uses one
-// up. The second is that a walk which is called endless really would go on for ever.
+// up. The second is that a walk which is called endless really would go on for ever. The
+// third is that its lap is the shortest way back to its last board.
 import ./field { Field }
 import ./grid { Spot }
-import ./walk { Board }
+import ./walk { Board, Walk, walk_from }
 
 // The two boards are on the same steps, though their pistons may be at different heights.
 pub spec fn same_layout(a: Board, b: Board) -> Bool {
@@ -96,4 +97,56 @@ proof fn equal_fields_press_alike(a: Field, b: Field, spot: Spot) {
 
   (x, y) = (a.pressed(spot).steps, b.pressed(spot).steps)
   prove every at: Spot { identical(x.get(at), y.get(at)) }
+}
+
+// The board after this many more steps, or none if the spring would have stopped.
+spec fn after_steps(board: Board, count: Int) -> Board? {
+  if count <= 0 { return board }
+  (try after_steps(board, count - 1)).next()
+}
+
+// An endless walk's last board would come back after one lap, and no sooner.
+pub proof fn lap_is_shortest_way_back(start: Board, flag: Spot) {
+  require walk_from(start, flag).ending == :endless
+
+  spec walk = walk_from(start, flag)
+  spec lap = walk.lap().size
+  claim lap > 0 and after_steps(walk.last(), lap) == walk.last()
+  claim every count in 1..lap { after_steps(walk.last(), count) != walk.last() }
+
+  first = walk.step_count() - lap
+  prove every count in 0..=lap {
+    after_steps(walk.last(), count) == walk.boards[first + count]
+  } by {
+    retraces(walk.boards, first, walk.last(), count)
+  }
+
+  // The walk would have been stopped at any earlier repeat.
+  prove every count in 1..lap { after_steps(walk.last(), count) != walk.last() } by {
+    prove not walk.boards[..first + count].has(walk.boards[first + count])
+    prove identical(walk.boards[..first + count][first], walk.boards[first])
+    prove walk.boards[first] != walk.boards[first + count]
+    retraces(walk.boards, first, walk.last(), count)
+    if after_steps(walk.last(), count) is some(board) {
+      equality_carries(walk.boards[first], walk.last(), board, walk.boards[first + count])
+    }
+  }
+}
+
+proof fn equality_carries(a: Board, b: Board, c: Board, d: Board) {
+  claim if a == b and c == b and c == d { a == d }
+}
+
+// From a board that equals an earlier one, the spring takes the steps that it took then.
+proof fn retraces(boards: [Board], first: Int, again: Board, count: Int) {
+  require 0 <= first <= first + count < boards.size, boards[first] == again
+  require every i in 0..boards.size - 1 { identical(boards[i].next(), some(boards[i + 1])) }
+  claim after_steps(again, count) == boards[first + count]
+
+  if count > 0 {
+    retraces(boards, first, again, count - 1)
+    if after_steps(again, count - 1) is some(board) {
+      history_repeats(boards[first + count - 1], board)
+    }
+  }
 }

@@ -86,6 +86,11 @@ pub fn Walk.last(self) -> Board {
 
 // The spots that an endless walk would go round for ever. It's empty for any other walk.
 pub fn Walk.lap(self) -> List<Spot> {
+  // It has a spot for each step since the last board first appeared.
+  spec lead_in = @step_count() - result.size
+  claim lead_in >= 0 and @boards[lead_in] == @last()
+  claim every i in 0..lead_in { @boards[i] != @last() }
+
   first = @boards.find(@last()) else panic("a walk has its own last board")
   @boards[first..@step_count()].map(board => board.spring)
 }
