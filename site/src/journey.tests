@@ -159,3 +159,28 @@ test "today's field goes by the player's own date" {
   tab.click("Today's field")
   expect tab.address() == "/?puzzle=daily-{date}" and title(tab) == "The Daily Descent"
 }
+
+const usual = "Get to the flag. Nudge the spring onto a step that's one level lower."
+const apology = "That link doesn't lead to a puzzle, so here's another one."
+
+test "a bad link says so, and opens the first puzzle that's left" {
+  tab = open("/")
+  play_out(tab, ">")
+  tab.visit("/?puzzle=hairpn")
+  expect title(tab) == "Three Ways Down" and status(tab) == apology
+  play_out(tab, "<")
+  tab.press("z")
+  expect status(tab) == usual
+}
+
+test "a link is bad only if it asks for a puzzle that isn't there" {
+  (address, opened, message) = each(
+    ("/?puzzle=daily-2027-02-29", "One Good Push", apology),
+    ("/?puzzle=wild-", "One Good Push", apology),
+    ("/", "One Good Push", usual),
+    ("/?puzzle=", "One Good Push", usual),
+    ("/?puzzle=wild-007", "Wild Field 7", usual),
+  )
+  tab = open(address)
+  expect title(tab) == opened and status(tab) == message
+}
