@@ -1,7 +1,7 @@
 import test_tabs { BrowserTab, css, open_blank_tab, open_tab, role, wait }
 import ./commentary { describe_board }
 import ./helpers { headline, open, play_out, status, title }
-import ./rules/campaign { solutions }
+import ./rules/campaign { solutions, stages }
 import ./rules/catalog
 import ./rules/grid { Direction }
 
@@ -183,4 +183,41 @@ test "a link is bad only if it asks for a puzzle that isn't there" {
   )
   tab = open(address)
   expect title(tab) == opened and status(tab) == message
+}
+
+table Link | id: Str {
+  written  | "hairpin"
+  wild     | "wild-407"
+  daily    | "daily-2028-02-29"
+}
+
+// What can get into a link on its way. %FF isn't UTF-8.
+table Stray | text: Str {
+  nothing   | ""
+  zero      | "0"
+  nine      | "9"
+  letter    | "H"
+  dash      | "-"
+  period    | "."
+  space     | "%20"
+  bad_byte  | "%FF"
+}
+
+type Damage { link: Link, at: u8, lost: u8, stray: Stray }
+
+fn Damage.id(self) -> Text {
+  whole = @link.id
+  from = Int(@at) % (whole.size + 1)
+  to = min(from + @lost, whole.size)
+  "{whole[..from]}{@stray.text}{whole[to..]}"
+}
+
+test "a damaged link opens the puzzle that it names, or says that it couldn't" (damage: Damage) {
+  set_time_limit(3m)
+  id = damage.id()
+  tab = open("/?puzzle={id}")
+  named = catalog.find(id)
+  puzzle = (named else stages[0]).puzzle
+  expect tab.name_of(css("canvas")) == describe_board(puzzle.start, puzzle.flag)
+  expect status(tab) == if named is none and not id.is_empty() { apology } else { usual }
 }
