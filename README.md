@@ -16,7 +16,6 @@ It's written in Stet, whose pages are experimental. It has only been tried in Ch
 ## Questions for the owner
 
 - **Should a game last through a reload?** Today only medals and the sound's switch are kept. A reload, or N and then Back, starts the puzzle over.
-- **Should a bad link say so?** Today it quietly opens the first puzzle that's left.
 - **Should a tap on a piston that the spring can step onto show its partner first?** Today it nudges at once, so a finger can't light that pair from that end. A keyboard can't light a pair at all, and goes by colors, plates and pipes.
 
 ## The rules
@@ -35,7 +34,8 @@ Rules 3 and 4 aren't in SPEC.md. If a landing could only ever lower the spring, 
 - A medal is earned and saved at the nudge whose walk ends at the flag, or as endless, in any puzzle. It's kept whatever happens during that walk.
 - While a walk is being shown, its puzzle's medals look as they did before the nudge, beside the title and in the list of puzzles and its count. The celebration comes at the walk's end, and not at all for a walk that was left.
 - An endless walk is reported by its lap, which is the count of steps between the two identical boards. The total after a win counts every step taken.
-- An address with no puzzle in it opens the first puzzle that's left. So reloading that address after a winning nudge opens the next one.
+- An address with no puzzle in it, or an empty one, opens the first puzzle that's left. So reloading that address after a winning nudge opens the next one.
+- A link that leads to no puzzle opens the first that's left too, and says so. Like any message, that stays until a nudge, a hint, Start over or another puzzle replaces it. Z leaves it there, when there's no nudge to take back.
 
 ## What's proved
 
@@ -72,6 +72,7 @@ The generator runs the solver on every field that it grows, and hands out only o
 - Each of the eighteen puzzles can be won, and not with fewer nudges. The same goes for a hundred generated ones.
 - What each tip says of its puzzle, for every way to win it.
 - What links open: 500 wild fields, every daily field of 2027 and 2028, and the ids of the eighteen puzzles. Three links are also opened in Chromium, to see that the page grows the same fields.
+- That a damaged link opens the puzzle that it still names, or says that it couldn't, for written, wild and daily links that are damaged at random.
 - What the canvas shows. Tests record whole frames, and look at what's on top: each step's number, color and arrow, the spring and its number, the flag and the nudge buttons. They do that along every puzzle's solution, on wild fields, and for a low step among the tallest ones. The spring may hide the arrow that it stands on, and a nudge button may cover part of the flag. A few frames are read for the lit pair, the pipes, a step in motion and the celebrations.
 - That pointing picks the step that's seen there, with the spring or the flag on it, all over a frame of each puzzle. A nudge button also takes a press that's just beside it.
 - That a real canvas shows those frames, by some of its pixels in Chromium. Its digits are compared with each other, and their shapes were only checked by eye.

@@ -5,6 +5,8 @@ import ./rules/grid { Spot }
 import ./rules/hint { Hint }
 import ./rules/walk { Board }
 
+pub const bad_link = "That link doesn't lead to a puzzle, so here's another one."
+
 pub fn describe(game: Game) -> Text {
   if game.is_won() { return describe_win(game) }
   walk = game.walks.last()

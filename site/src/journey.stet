@@ -1,6 +1,7 @@
 // Which puzzle is open. The address decides, so that links and the Back button work.
 import router
 import time
+import ./commentary
 import ./overlay
 import ./play
 import ./progress
@@ -17,7 +18,12 @@ pub live flag_count = stages.count(stage => progress.shows_flag(stage.id))
 task follow_address {
   restart on @wanted
 
-  play.begin(catalog.find(@wanted else "") else first_unsolved())
+  id = @wanted else ""
+  match catalog.find(id) {
+    some(stage) => play.begin(stage)
+    none if id.is_empty() => play.begin(first_unsolved())
+    none => play.begin(first_unsolved(), opening: commentary.bad_link)
+  }
 }
 
 fn first_unsolved() -> Stage {

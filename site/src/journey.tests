@@ -177,12 +177,32 @@ test "a link is bad only if it asks for a puzzle that isn't there" {
   (address, opened, message) = each(
     ("/?puzzle=daily-2027-02-29", "One Good Push", apology),
     ("/?puzzle=wild-", "One Good Push", apology),
+    ("/?puzzle=.wild-407", "One Good Push", apology),
+    ("/?puzzle=%", "One Good Push", apology),
+    ("/?puzzle=+", "One Good Push", apology),
+    ("/?from=friend", "One Good Push", usual),
     ("/", "One Good Push", usual),
     ("/?puzzle=", "One Good Push", usual),
     ("/?puzzle=wild-007", "Wild Field 7", usual),
   )
   tab = open(address)
   expect title(tab) == opened and status(tab) == message
+}
+
+test "the message about a link stays until a nudge, a hint, Start over or another puzzle" {
+  (key, message) = each(
+    ("right", "Down it goes…"),
+    ("left", "There's no step that way."),
+    ("h", "Try nudging right."),
+    ("r", usual),
+    ("n", usual),
+  )
+  tab = open("/?puzzle=hairpn")
+  for idle in ["z", "s", "m", "p", "escape"] { tab.press(idle) }
+  wait(2s)
+  expect status(tab) == apology
+  tab.press(key)
+  expect status(tab) == message
 }
 
 table Link | id: Str {

@@ -44,12 +44,14 @@ pub live status: Text = if @is_walking {
   @remark else commentary.describe(@game)
 }
 
-pub fn begin(take next: Stage) {
+// `opening` is said in place of the usual first message.
+pub fn begin(take next: Stage, opening: Text? = none) {
   claim identical(@stage, next) and identical(@game.puzzle, next.puzzle) and @game.walks.is_empty()
-  claim @playback is none and @celebration is none and @remark is none
+  claim @playback is none and @celebration is none and @remark == opening
 
   @stage = next
   start_over()
+  @remark = opening
 }
 
 pub fn nudge(direction: Direction) {
@@ -112,10 +114,15 @@ pub fn ask_for_hint() {
 pub fn undo() {
   claim identical(@stage, old @stage) and identical(@game.puzzle, old @game.puzzle)
   claim identical(@game.walks[..], (old @game.walks)[..max(old @game.walks.size - 1, 0)])
-  claim @playback is none and @celebration is none and @remark is none
+  claim @playback is none and @celebration is none
 
+  // With no nudge to take back, there's nothing new to say.
+  claim @remark == if old @game.walks.is_empty() { old @remark } else { none }
+
+  kept = if @game.walks.is_empty() { @remark } else { none }
   @game.undo()
   settle()
+  @remark = kept
 }
 
 pub fn start_over() {
