@@ -11,12 +11,7 @@ Nudge with the arrow keys or the buttons, or click a step next to the spring. Po
     stet test           # runs the tests, some of them in Chromium
     stet release        # writes the site to site/dist
 
-It's written in Stet, whose pages are experimental. It has only been tried in Chromium.
-
-## Questions for the owner
-
-- **Should a game last through a reload?** Today only medals and the sound's switch are kept. A reload, or N and then Back, starts the puzzle over.
-- **Should a tap on a piston that the spring can step onto show its partner first?** Today it nudges at once, so a finger can't light that pair from that end. A keyboard can't light a pair at all, and goes by colors, plates and pipes.
+It's written in Stet, whose pages are experimental. It has only been tried in Chromium. Letter keys need a Latin layout, and the smallest phones scroll.
 
 ## The rules
 
@@ -29,8 +24,11 @@ It's written in Stet, whose pages are experimental. It has only been tried in Ch
 
 Rules 3 and 4 aren't in SPEC.md. If a landing could only ever lower the spring, it could never reach a higher flag or repeat a board. The spec doesn't say what happens at the bottom of a piston's travel, so that's where the way up is. The pointed steps let a single walk close a loop.
 
-## Medals, links and messages
+## How the page behaves
 
+- A tap on a step that the spring can reach nudges at once. Undo is free.
+- The spring may cover part of the arrow under it, and a nudge button part of the flag.
+- A reload starts the puzzle over, since a game is only a few nudges. Only medals and the sound's switch are kept.
 - A medal is earned and saved at the nudge whose walk ends at the flag, or as endless, in any puzzle. It's kept whatever happens during that walk.
 - While a walk is being shown, its puzzle's medals look as they did before the nudge, beside the title and in the list of puzzles and its count. The celebration comes at the walk's end, and not at all for a walk that was left.
 - An endless walk is reported by its lap, which is the count of steps between the two identical boards. The total after a win counts every step taken.
@@ -73,7 +71,7 @@ The generator runs the solver on every field that it grows, and hands out only o
 - What each tip says of its puzzle, for every way to win it.
 - What links open: 500 wild fields, every daily field of 2027 and 2028, and the ids of the eighteen puzzles. Three links are also opened in Chromium, to see that the page grows the same fields.
 - That a damaged link opens the puzzle that it still names, or says that it couldn't, for written, wild and daily links that are damaged at random.
-- What the canvas shows. Tests record whole frames, and look at what's on top: each step's number, color and arrow, the spring and its number, the flag and the nudge buttons. They do that along every puzzle's solution, on wild fields, and for a low step among the tallest ones. The spring may hide the arrow that it stands on, and a nudge button may cover part of the flag. A few frames are read for the lit pair, the pipes, a step in motion and the celebrations.
+- What the canvas shows. Tests record whole frames, and look at what's on top: each step's number, color and arrow, the spring and its number, the flag and the nudge buttons. They do that along every puzzle's solution, on wild fields, and for a low step among the tallest ones. They let the spring hide the arrow that it stands on, and a nudge button cover part of the flag. A few frames are read for the lit pair, the pipes, a step in motion and the celebrations.
 - That pointing picks the step that's seen there, with the spring or the flag on it, all over a frame of each puzzle. A nudge button also takes a press that's just beside it.
 - That a real canvas shows those frames, by some of its pixels in Chromium. Its digits are compared with each other, and their shapes were only checked by eye.
 - The animation, in which each pair adds up to 7 in every frame.
@@ -81,7 +79,7 @@ The generator runs the solver on every field that it grows, and hands out only o
 - That a new medal is hidden during its walk, and kept after each way of leaving it, in a written, a wild and a daily puzzle.
 - The page's words, keys, clicks, taps, links, saved progress and fit on a phone, and reading fields from their notation.
 
-The moment of each sound is tested, as are one walk's notes, and that no note begins while the sound is off. Those tests stop at the port in speaker.stet, and nobody has listened to the real thing.
+The moment of each sound is tested, as are one walk's notes, that a walk which was left isn't cheered, and that no note begins while the sound is off. Those tests stop at the port in speaker.stet, and nobody has listened to the real thing.
 
 ## The code
 
