@@ -124,9 +124,7 @@ pub proof fn lap_is_shortest_way_back(start: Board, flag: Spot) {
   // The walk would have been stopped at any earlier repeat.
   prove every count in 1..lap { after_steps(walk.last(), count) != walk.last() } by {
     prove not walk.boards[..first + count].has(walk.boards[first + count])
-    prove identical(walk.boards[..first + count][first], walk.boards[first])
     prove walk.boards[first] != walk.boards[first + count]
-    retraces(walk.boards, first, walk.last(), count)
     if after_steps(walk.last(), count) is some(board) {
       equality_carries(walk.boards[first], walk.last(), board, walk.boards[first + count])
     }
