@@ -35,6 +35,18 @@ Rules 3 and 4 aren't in SPEC.md. If a landing could only ever lower the spring, 
 - An address with no puzzle in it, or an empty one, opens the first puzzle that's left. So reloading that address after a winning nudge opens the next one.
 - A link that leads to no puzzle opens the first that's left too, and says so. Like any message, that stays until a nudge, a hint, Start over or another puzzle replaces it. Z leaves it there, when there's no nudge to take back.
 
+## The workshop
+
+- There's one draft, on 5 rows and 6 columns, and it's kept in the browser. The first is a copy of One Good Push. Only an edit, Undo or "Edit a copy" changes it, and playing never does.
+- A stone can be added, and a step removed, given a height from 1 to 6, or given an arrow. Nothing rebounds here, and a piston's partner moves with it.
+- Linking two stones makes them pistons of the first free color. The first keeps its height, and the second becomes 7 minus that. A ninth pair is refused. Unlinking, or removing one of a pair, leaves stones with their heights and arrows.
+- The spring and the flag stand on two different steps, which can't be removed. A refused edit says why, and changes nothing.
+- Undo takes back each edit since the page was loaded, including "Edit a copy".
+- The verdict says that the flag isn't higher than the spring, or that 7 nudges can't reach it, or else the fewest nudges that win and how many sequences of that many do. The field's allowance is that fewest number, or 7. The verdict adds whether the allowance can set off an endless walk.
+- "Try it" plays a draft whose flag is higher than its spring, with its allowance, for no medals.
+- "Share" gives a link to a draft that can be won. It holds the whole field, in at most 100 letters, digits and hyphens, and the same field always gives the same link. It opens as "A Handmade Field", with its allowance and medals of its own.
+- A link that's cut short, has one character changed, or holds a field that couldn't have been shared, is a bad link.
+
 ## What's proved
 
 These hold for every field, in calls that return.
