@@ -66,7 +66,7 @@ pub fn Field.of(take steps: Map<Spot, Step>) -> Field? {
   Field { steps }
 }
 
-spec fn is_in_a_pair(steps: Map<Spot, Step>, spot: Spot, step: Step) -> Bool {
+pub spec fn is_in_a_pair(steps: Map<Spot, Step>, spot: Spot, step: Step) -> Bool {
   (any at, other in steps { at != spot and other.color == step.color })
     and every at, other in steps {
       if at != spot and other.color == step.color { step.height + other.height == 7 }
