@@ -3,6 +3,7 @@ import ./rules/field { Field, Step }
 import ./rules/game { Game }
 import ./rules/grid { Spot }
 import ./rules/hint { Hint }
+import ./rules/verdict { Verdict }
 import ./rules/walk { Board }
 
 pub const bad_link = "That link doesn't lead to a puzzle, so here's another one."
@@ -67,3 +68,15 @@ pub fn describe_board(board: Board, flag: Spot) -> Text {
 }
 
 fn place_of(spot: Spot) -> Text { "row {spot.row + 1}, column {spot.column + 1}" }
+
+pub fn describe_verdict(judged: Verdict?) -> Text {
+  verdict = judged else return "The flag has to begin higher than the spring."
+  nudges = verdict.puzzle.nudges.with_noun("nudge", "nudges")
+  finding: Text = if verdict.can_be_won() {
+    "Can be won in {nudges}, in {verdict.ways.with_noun("way", "ways")}."
+  } else {
+    "The flag can't be reached in {nudges}."
+  }
+
+  if verdict.has_endless_walk { "{finding} It hides an endless walk." } else { finding }
+}

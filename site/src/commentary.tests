@@ -1,5 +1,7 @@
 import ./rules/campaign { stages }
+import ./rules/draft { at, copied }
 import ./rules/grid { Direction }
+import ./rules/verdict { judge }
 
 fn after(number: Int, nudges: [Direction]) -> Game {
   var game = Game(stages[number - 1].puzzle)
@@ -65,4 +67,20 @@ test "every endless walk of the campaign is given the fewest steps that bring it
     numbers = describe(game).words().list().filter_map(word => word.to_int())
     expect numbers == [steps_until_back(game.board())]
   }
+}
+
+test "each kind of verdict has its words" {
+  (id, flag, words) = each(
+    ("one-good-push", at(2, 2), "The flag has to begin higher than the spring."),
+    ("one-good-push", at(1, 2), "The flag can't be reached in 7 nudges."),
+    ("one-good-push", at(2, 6), "Can be won in 1 nudge, in 1 way."),
+    ("doubling-back", at(1, 1), "Can be won in 3 nudges, in 2 ways."),
+    ("perpetual-motion", at(2, 4), "Can be won in 2 nudges, in 1 way. It hides an endless walk."),
+    (
+      "perpetual-motion",
+      at(3, 4),
+      "The flag can't be reached in 7 nudges. It hides an endless walk.",
+    ),
+  )
+  expect describe_verdict(judge(copied(id).with_flag(flag))) == words
 }

@@ -40,6 +40,35 @@ pub fn winning_nudge(board: Board, flag: Spot, nudges: Int) -> Direction? {
   none
 }
 
+// How many different sequences of at most `nudges` end on the flag.
+pub spec fn ways_to_win(board: Board, flag: Spot, nudges: Int) -> Int {
+  claim result >= 0 and (result > 0) == can_win(board, flag, nudges)
+
+  if board.spring == flag { return 1 }
+  if nudges <= 0 { return 0 }
+  var ways = 0
+  for direction in Direction.all {
+    end = after_nudge(board, direction, flag) else continue
+    ways += ways_to_win(end, flag, nudges - 1)
+  }
+
+  ways
+}
+
+pub fn count_wins(board: Board, flag: Spot, nudges: Int) -> Int {
+  claim result == ways_to_win(board, flag, nudges)
+
+  if board.spring == flag { return 1 }
+  if nudges <= 0 { return 0 }
+  var wins = 0
+  for direction in Direction.all {
+    end = after_nudge(board, direction, flag) else continue
+    wins += count_wins(end, flag, nudges - 1)
+  }
+
+  wins
+}
+
 // The walk that a nudge sets off, or none if the spring can't go that way or is already at the
 // flag.
 fn nudged_walk(board: Board, direction: Direction, flag: Spot) -> Walk? {
