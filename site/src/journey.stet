@@ -11,7 +11,7 @@ import ./rules/stage { Stage }
 
 live wanted = router.query("puzzle")
 
-// This is none for a generated puzzle.
+// This is none for a puzzle that isn't in the campaign.
 pub live position = stages.find_where(stage => stage.id == play.stage.id)
 pub live flag_count = stages.count(stage => progress.shows_flag(stage.id))
 

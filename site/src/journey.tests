@@ -2,7 +2,7 @@ import test_tabs { BrowserTab, css, open_blank_tab, open_tab, role, wait }
 import ./commentary { describe_board }
 import ./helpers { headline, open, play_out, status, title }
 import ./rules/campaign { solutions, stages }
-import ./rules/catalog
+import ./rules/catalog { shared_id }
 import ./rules/grid { Direction }
 
 with test_tabs
@@ -240,4 +240,30 @@ test "a damaged link opens the puzzle that it names, or says that it couldn't" (
   puzzle = (named else stages[0]).puzzle
   expect tab.name_of(css("canvas")) == describe_board(puzzle.start, puzzle.flag)
   expect status(tab) == if named is none and not id.is_empty() { apology } else { usual }
+}
+
+test "a handmade link is played like a wild field, and keeps a flag of its own" {
+  tab = open("/?puzzle={shared_id}")
+  expect title(tab) == "A Handmade Field" and headline(tab) == "3 nudges left"
+  expect tab.is_visible("From the workshop") and tab.count(css(".brief .medal")) == 1
+  follow_hints(tab)
+  expect headline(tab) == "You reached the flag!"
+  tab.reload()
+  expect tab.is_visible(role(:img, "Flag found"))
+  tab.press("p")
+  expect tab.is_visible("0 of 18 flags reached")
+}
+
+// catalog.tests tries every cut and every change.
+test "a handmade link that's cut short or changed says so" {
+  last = shared_id.size - 1
+  id = each(
+    shared_id[..last] + "",
+    shared_id[..last] + "H",
+    "w" + shared_id[1..],
+    shared_id.replace("-n1", "-n2"),
+    shared_id.replace("-n1", "-h1"),
+  )
+  tab = open("/?puzzle={id}")
+  expect title(tab) == "One Good Push" and status(tab) == apology
 }

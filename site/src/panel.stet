@@ -11,6 +11,8 @@ pub view Brief() {
     <p class="kicker">
       if journey.position is some(index) {
         <span>"Puzzle {index + 1} of {campaign.stages.size}"</span>
+      } else if play.stage.origin == :handmade {
+        <span>"From the workshop"</span>
       } else {
         <span>"Freshly grown"</span>
       }

@@ -2,9 +2,11 @@
 // here fails, undo the change, and don't update the test. A new generator needs a new kind of id.
 import codec
 import sha256
+import ./draft { at, copied }
 import ./grid { Spot }
 import ./notation { arrow_for }
 import ./puzzle { Puzzle }
+import ./verdict { Tinkering }
 
 fn opened_by(id: Str) -> Puzzle { (find(id) else panic("{id} opens nothing")).puzzle }
 
@@ -92,4 +94,50 @@ test "the campaign's puzzles keep their ids" {
     straight-lines switchback waterfall clockwork ascending-and-descending the-last-stair
     """
   for index, id in ids.words().list() { expect find(id) == campaign.stages[index] }
+}
+
+// Doubling Back, with its flag moved to the back left.
+pub const shared_id = "handmade-n13520322640e1526000000000000062855000638003442000000000000060h"
+
+test "a handmade link opens the field that it always has" {
+  expect handmade_id(copied("doubling-back").with_flag(at(1, 1))) == shared_id
+  expect written(opened_by(shared_id)) == """
+    3 nudges
+    5bvF 1o   3m   5c   2c
+    3S   2    2b   6y   4m
+    2>   1y   5g   2g   6o
+    """
+}
+
+test "a draft's link opens it with its allowance if it can be won, and is bad if not" (
+  tinkering: Tinkering,
+) {
+  draft = tinkering.draft()
+  opened = find(handmade_id(draft))
+  if judge(draft) is some(verdict) and verdict.can_be_won() {
+    expect opened?.puzzle == verdict.puzzle and opened?.id == handmade_id(draft)
+    expect opened?.has_endless_walk == verdict.has_endless_walk
+  } else {
+    expect opened is none
+  }
+}
+
+test "a link to a field that couldn't have been shared is bad" {
+  draft = each(
+    copied("one-good-push").with_height(at(2, 6), 2),
+    copied("the-last-stair").with_spring(at(3, 4)),
+  )
+  expect find(handmade_id(draft)) is none
+}
+
+test "a handmade link is bad if it's cut short or added to, or has any one character changed" {
+  for place in 0..shared_id.size {
+    expect find(shared_id[..place]) is none
+    for letter in ' '..='~' {
+      changed = "{shared_id[..place]}{Char(letter)}{shared_id[place + 1..]}"
+      expect (changed, find(changed) is none) == (changed, changed != shared_id)
+    }
+  }
+
+  expect find("{shared_id}0") is none
 }
