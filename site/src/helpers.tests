@@ -27,7 +27,8 @@ pub fn pixel_of(
   lift: F64 = 0.0,
 ) -> Pixel {
   size = tab.bounding_box(css("canvas"))
-  camera = Camera.framing(stages[number - 1].puzzle.start.field, size.width, size.height)
+  camera =
+    Camera.framing(stages[number - 1].puzzle.start.field.steps.keys(), size.width, size.height)
   middle = camera.project(top_of(Spot { column, row }, F64(height)).raised(lift))
   Pixel { ..middle, x: middle.x + offset * camera.scale }
 }

@@ -66,7 +66,7 @@ fn keep_painting(canvas: HTMLCanvasElement) {
 }
 
 fn camera_for(width: F64, height: F64) -> Camera {
-  Camera.framing(play.stage.puzzle.start.field, width, height)
+  Camera.framing(play.stage.puzzle.start.field.steps.keys(), width, height)
 }
 
 // For someone who has asked for less motion, nothing moves but the walk itself.

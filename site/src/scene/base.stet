@@ -5,15 +5,20 @@ import ../rules/grid { Spot }
 import ./brush { Brush, circle }
 import ./camera { Place, base_corners, floor_at, row_gap }
 import ./motion { Stride }
-import ./paint { paint_for, slate }
+import ./paint { paint_for, slate, socket }
 
 const corner_radius = 0.25
 
-pub fn draw_base(brush: Brush, field: Field) {
-  brush.solid(rounded(base_corners(field)), 0.28, slate)
-  for spot, _ in field.steps {
+// Any of the spots that has no step gets an empty socket.
+pub fn draw_base(brush: Brush, field: Field, spots: [Spot]) {
+  brush.solid(rounded(base_corners(spots)), 0.28, slate)
+  for spot in spots {
     if (spot.column + spot.row) % 2 == 0 { brush.fill(floor_tile(spot), slate.css(lighter: 4.0)) }
-    brush.fill(circle(floor_at(spot).moved(0.07, -0.03), 0.36), "rgb(8 8 28 / 0.26)")
+    if field.steps.has(spot) {
+      brush.fill(circle(floor_at(spot).moved(0.07, -0.03), 0.36), "rgb(8 8 28 / 0.26)")
+    } else {
+      brush.line(circle(floor_at(spot), 0.3), socket.css(), 0.03, is_closed: true)
+    }
   }
 
   for spot, step in field.steps {
@@ -37,7 +42,7 @@ pub fn draw_surge(brush: Brush, stride: Stride) {
 }
 
 // A checkered floor makes it easier to see which steps are in line.
-fn floor_tile(spot: Spot) -> List<Place> {
+pub fn floor_tile(spot: Spot) -> List<Place> {
   corners = [(-0.5, -0.5), (0.5, -0.5), (0.5, 0.5), (-0.5, 0.5)]
   corners.map(((x, y)) => floor_at(spot).moved(x, y * row_gap))
 }

@@ -1,6 +1,6 @@
 // Turns places in the toy's world into pixels. In that world x counts columns, y counts rows and z
 // points up. Columns are one unit apart.
-import ../rules/field { Field, highest }
+import ../rules/field { highest }
 import ../rules/grid { Spot }
 
 // These angles and sizes are chosen so that a tall step never hides the number or the arrow on one
@@ -48,10 +48,10 @@ pub fn Place.toward(self, other: Place, share: F64) -> Place {
 // Things are painted in order of this, so that nearer ones cover farther ones.
 pub fn Place.nearness(self) -> F64 { (@x * turn_sin + @y * turn_cos) * tilt_cos + @z * tilt_sin }
 
-// The corners of the board that the steps stand on, clockwise from the farthest.
-pub fn base_corners(field: Field) -> List<Place> {
-  columns = field.steps.keys().map(spot => spot.column)
-  rows = field.steps.keys().map(spot => spot.row)
+// The corners of the board that has these spots, clockwise from the farthest.
+pub fn base_corners(spots: [Spot]) -> List<Place> {
+  columns = spots.map(spot => spot.column)
+  rows = spots.map(spot => spot.row)
   (left, right) = (F64(columns.min() else 0) - 0.68, F64(columns.max() else 0) + 0.68)
   (back, front) = (F64(rows.min() else 0) * row_gap - 0.75, F64(rows.max() else 0) * row_gap + 0.75)
   [
@@ -71,10 +71,10 @@ pub fn Camera.project(self, place: Place) -> Pixel {
   Pixel { x: @origin.x + across * @scale, y: @origin.y + down * @scale }
 }
 
-// A camera that shows the whole field in a picture of this size, with headroom for the flag.
-pub fn Camera.framing(field: Field, width: F64, height: F64) -> Camera {
-  extremes = base_corners(field).map(corner => corner.raised(-0.3))
-    + field.steps.keys().map(spot => top_of(spot, F64(highest)).raised(1.15))
+// A camera that shows these spots in a picture of this size, with headroom for the flag.
+pub fn Camera.framing(spots: [Spot], width: F64, height: F64) -> Camera {
+  extremes = base_corners(spots).map(corner => corner.raised(-0.3))
+    + spots.map(spot => top_of(spot, F64(highest)).raised(1.15))
   var low = Pixel { x: F64.infinity(), y: F64.infinity() }
   var high = Pixel { x: -F64.infinity(), y: -F64.infinity() }
   for place in extremes {

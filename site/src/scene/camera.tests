@@ -4,10 +4,9 @@ import ../rules/grid { Direction }
 test "every puzzle fits in a wide picture and in a tall one" {
   (width, height) = each((900.0, 300.0), (320.0, 700.0))
   for stage in stages {
-    field = stage.puzzle.start.field
-    camera = Camera.framing(field, width, height)
-    for place in base_corners(field)
-        + field.steps.keys().map(spot => top_of(spot, 6.0).raised(1.0)) {
+    spots = stage.puzzle.start.field.steps.keys()
+    camera = Camera.framing(spots, width, height)
+    for place in base_corners(spots) + spots.map(spot => top_of(spot, 6.0).raised(1.0)) {
       pixel = camera.project(place)
       expect 0.0 < pixel.x < width and 0.0 < pixel.y < height
     }

@@ -5,11 +5,23 @@ import ../rules/grid { Direction, Spot }
 import ./brush { Brush }
 import ./camera { Camera, Pixel, Place, step_radius, top_of }
 import ./motion { Stride }
-import ./paint { gold, ink, paint_for }
+import ./paint { gold, ink, mint, paint_for }
 import ./steps { angle_of, rim }
 
 pub fn draw_halo(brush: Brush, top: Place, step: Step, color: Str) {
   brush.line(rim(top, step.arrow, radius: step_radius + 0.04), color, 0.045, is_closed: true)
+}
+
+// Four arcs round the spot that the workshop's tools will change.
+pub fn draw_cursor(brush: Brush, middle: Place) {
+  for quarter in 0..4 {
+    arc = List.filled_by(
+      7,
+      i => middle.around(pi * (F64(quarter) / 2.0 + 0.1 + 0.05 * F64(i)), 0.5),
+    )
+    brush.line(arc, ink, 0.09)
+    brush.line(arc, mint.css(), 0.06)
+  }
 }
 
 // An invitation is a bobbing arrow, from the spring to a step that it can be nudged onto.

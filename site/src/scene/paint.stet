@@ -6,6 +6,8 @@ pub data Paint { hue: F64, saturation: F64, lightness: F64 }
 pub const stone = Paint { hue: 228.0, saturation: 12.0, lightness: 62.0 }
 pub const steel = Paint { hue: 222.0, saturation: 18.0, lightness: 68.0 }
 pub const slate = Paint { hue: 236.0, saturation: 30.0, lightness: 24.0 }
+pub const socket = Paint { hue: 236.0, saturation: 28.0, lightness: 50.0 }
+pub const mint = Paint { hue: 160.0, saturation: 100.0, lightness: 76.0 }
 pub const gold = Paint { hue: 44.0, saturation: 100.0, lightness: 66.0 }
 pub const ink = "#171a33"
 

@@ -1,14 +1,14 @@
 // Paints one whole frame.
 import ../rules/grid { Direction, Spot }
-import ./base { draw_base, draw_surge }
+import ./base { draw_base, draw_surge, floor_tile }
 import ./brush { Brush }
-import ./camera { Camera, Pixel, top_of }
+import ./camera { Camera, Pixel, floor_at, top_of }
 import ./canvas { Canvas }
 import ./celebration { Celebration }
 import ./flag { draw_flag }
-import ./marks { draw_halo, draw_invitation, draw_link, is_on_invitation }
+import ./marks { draw_cursor, draw_halo, draw_invitation, draw_link, is_on_invitation }
 import ./motion { Stride }
-import ./paint { gold }
+import ./paint { gold, mint }
 import ./probe { Probe }
 import ./spring { draw_spring, draw_spring_height }
 import ./steps { draw_step }
@@ -22,7 +22,14 @@ pub data Scene {
   celebration: Celebration?,
   // A clock for the things that move by themselves.
   seconds: F64,
+  workbench: Workbench? = none,
 }
+
+// What the workshop adds to a scene. `linking` is the first stone of a pair that's being made.
+pub data Workbench { spots: List<Spot>, cursor: Spot, linking: Spot? = none }
+
+// The spots that the base has room for.
+pub fn Scene.spots(self) -> List<Spot> { @workbench?.spots else @stride.before.field.steps.keys() }
 
 // Something that stands on the base, and may hide another. The flag is part of its step.
 type Piece = step(Spot) | spring
@@ -37,30 +44,40 @@ fn Scene.pieces(self) -> List<Piece> {
 }
 
 pub fn Scene.draw(self, brush: Brush) {
-  draw_base(brush, @stride.before.field)
+  draw_base(brush, @stride.before.field, @spots())
   draw_surge(brush, @stride)
+  if @workbench?.cursor is some(spot) {
+    brush.fill(floor_tile(spot), mint.css(opacity: 0.22))
+    if not @stride.before.field.steps.has(spot) { draw_cursor(brush, floor_at(spot)) }
+  }
+
   for piece in @pieces() { @draw_piece(brush, piece) }
   for direction in @choices { draw_invitation(brush, @stride, direction, @seconds) }
   if @inspected is some(spot) { draw_link(brush, @stride, spot) }
   if @celebration is some(celebration) { celebration.draw(brush) }
 }
 
-// The step that a player means by pointing at this pixel.
+// The step that a player means by pointing at this pixel. In the workshop, the floor counts too.
 pub fn Scene.spot_at(self, camera: Camera, pixel: Pixel) -> Spot? {
   if @choices.first_where(way => is_on_invitation(camera, @stride, way, pixel)) is some(way) {
     return @stride.before.spring.toward(way)
   }
 
   // This asks the drawing itself, so that what's picked is what's seen.
-  topmost = try @pieces().last_where(piece => {
+  topmost = @pieces().last_where(piece => {
     var probe = Probe { pixel }
     with Canvas = edit probe { @draw_piece(Brush { camera }, piece) }
     probe.is_hit
   })
 
   match topmost {
-    :step(spot) => spot
-    :spring => @stride.before.spring
+    some(:step(spot)) => spot
+    some(:spring) => @stride.before.spring
+    none => (try @workbench).spots.first_where(spot => {
+      var probe = Probe { pixel }
+      with Canvas = edit probe { Brush { camera }.fill(floor_tile(spot), "") }
+      probe.is_hit
+    })
   }
 }
 
@@ -79,12 +96,13 @@ fn Scene.draw_spot(self, brush: Brush, spot: Spot) {
   height = @stride.height_at(spot)
   draw_step(brush, spot, step, height)
   if spot == @flag { draw_halo(brush, top_of(spot, height), step, gold.css()) }
-  if @is_linked(@inspected, spot) {
+  if @is_linked(@inspected, spot) or @workbench?.linking == spot {
     draw_halo(brush, top_of(spot, height), step, "white")
   } else if @stride.glow() > 0.0 and @is_linked(@stride.after.spring, spot) {
     draw_halo(brush, top_of(spot, height), step, "rgb(255 255 255 / {@stride.glow()})")
   }
 
+  if @workbench?.cursor == spot { draw_cursor(brush, top_of(spot, height)) }
   if spot == @flag { draw_flag(brush, top_of(spot, height), @seconds) }
 }
 

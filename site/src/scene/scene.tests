@@ -2,20 +2,22 @@
 import math { tau }
 import ../rules/campaign { directions, solutions, stages }
 import ../rules/catalog
+import ../rules/draft { Draft, all_spots, at, copied, drawn }
 import ../rules/field { Color }
 import ../rules/game { Game }
 import ../rules/notation { read_field }
+import ../rules/verdict { Tinkering }
 import ../rules/walk { Board }
 import ./camera { Camera, Place, floor_at }
 import ./canvas { Canvas, Picture, distance }
 import ./marks { is_on_invitation }
-import ./paint { ink, paint_for, stone }
+import ./paint { ink, mint, paint_for, socket, stone }
 
 // A scene, and the picture that it paints.
 data Frame { scene: Scene, camera: Camera, picture: Picture }
 
 fn frame_of(take scene: Scene) -> Frame {
-  camera = Camera.framing(scene.stride.before.field, 900.0, 700.0)
+  camera = Camera.framing(scene.spots(), 900.0, 700.0)
   var picture = Picture()
   with Canvas = edit picture { scene.draw(Brush { camera }) }
   Frame { scene, camera, picture }
@@ -244,7 +246,7 @@ test "a step at 1 can be picked out even when the steps all round it are at 6" {
   field = read_field("6 6 6\n6 1 6\n6 6 6") else panic("that isn't a field")
   spring = field.steps.keys()[each(0..9)]
   scene = standing(Board { field, spring, heading: :right }, spring)
-  camera = Camera.framing(field, 600.0, 400.0)
+  camera = Camera.framing(scene.spots(), 600.0, 400.0)
   for spot, step in field.steps {
     expect scene.spot_at(camera, camera.project(top_of(spot, F64(step.height)))) == spot
   }
@@ -320,12 +322,93 @@ test "a flag is cheered with confetti, which fades away" {
 
 test "a pipe of their color joins the two pistons of each pair" {
   field = read_field("1r 2b 3g\n3 5b 4g\n2 1 6r") else panic("that isn't a field")
-  camera = Camera.framing(field, 900.0, 700.0)
+  camera = Camera.framing(field.steps.keys(), 900.0, 700.0)
   var picture = Picture()
-  with Canvas = edit picture { draw_base(Brush { camera }, field) }
+  with Canvas = edit picture { draw_base(Brush { camera }, field, field.steps.keys()) }
   for spot, step in field.steps {
     seen = picture.color_at(camera.project(floor_at(spot)))
     pipes = Color.all.filter(color => seen == paint_for(color).css(opacity: 0.62))
     expect (spot, pipes) == (spot, Color.all.filter(color => color == step.color))
+  }
+}
+
+fn on_bench(draft: Draft, cursor: Spot, linking: Spot? = none) -> Frame {
+  workbench = Workbench { spots: all_spots(), cursor, linking }
+  frame_of(Scene { ..standing(draft.board(), draft.flag), workbench })
+}
+
+fn Frame.has_cursor(self, spot: Spot) -> Bool {
+  middle = if @board().field.steps.has(spot) { @top(spot) } else { floor_at(spot) }
+
+  // A tall step in front may hide part of it.
+  [1.0, 3.0, 5.0, 7.0].count(
+    eighths => @color_at(middle.around(tau * eighths / 8.0, 0.5)) == mint.css()
+  ) >= 2
+}
+
+fn Frame.has_socket(self, spot: Spot) -> Bool {
+  List
+    .filled_by(16, i => floor_at(spot).around(tau * F64(i) / 16.0, 0.3))
+    .any(place => @color_at(place) == socket.css())
+}
+
+test "a draft is drawn truly, with a socket in each gap and the cursor on its spot" (
+  tinkering: Tinkering,
+  number: u8,
+) {
+  set_time_limit(5m)
+  (draft, cursor) = (tinkering.draft(), all_spots()[number % 30])
+  frame = on_bench(draft, cursor)
+  frame.expect_numbers()
+  expect frame.spots().filter(spot => frame.has_flag(spot)) == [draft.flag]
+  expect all_spots().filter(spot => frame.has_cursor(spot)) == [cursor]
+  expect all_spots().filter(spot => frame.has_socket(spot))
+    == all_spots().filter(spot => draft.step_at(spot) is none)
+}
+
+test "a puzzle looks in the workshop as it does in play, where its gaps have no sockets" {
+  stage = stages[each(0..stages.size)]
+  on_bench(copied(stage.id), at(5, 6)).expect_truth()
+  frame = frame_of(at_rest(Game(stage.puzzle)))
+  expect not all_spots().any(spot => frame.has_socket(spot))
+}
+
+test "the first stone of a link is ringed" {
+  expect on_bench(drawn("2S 3F 4"), at(3, 3), linking: at(1, 3)).ringed_in("white") == [at(1, 3)]
+}
+
+test "every spot of the workshop is picked at its middle" {
+  frame = on_bench(drawn("2S 3F\n.\n. . 4"), at(1, 1))
+  for spot in all_spots() {
+    middle = if frame.spots().has(spot) { frame.top(spot) } else { floor_at(spot) }
+    expect frame.scene.spot_at(frame.camera, frame.camera.project(middle)) == spot
+  }
+
+  expect frame.scene.spot_at(frame.camera, Pixel { x: 2.0, y: 2.0 }) is none
+}
+
+// On a phone, a unit is about 40 pixels, so this patch is about the size of a step's number.
+test "a gap among the tallest steps can still be picked, whichever has the spring or the flag" {
+  set_time_limit(5m)
+  wall = "6{each("", "^", ">")}"
+  draft = drawn("{wall}S {wall}F {wall}\n{wall} . {wall}\n{wall} {wall} {wall}")
+  (spring, flag) = each((at(3, 2), at(3, 3)), (at(3, 3), at(3, 2)), (at(3, 2), at(2, 3)))
+  frame = on_bench(draft.with_spring(spring).with_flag(flag), at(5, 6))
+  patch = List.filled_by(9, i => (0.12 * F64(i % 3 - 1), 0.12 * F64(i / 3 - 1)))
+  middles =
+    List.filled_by(49, i => floor_at(at(2, 2)).moved(0.1 * F64(i % 7 - 3), 0.15 * F64(i / 7 - 3)))
+  expect frame.has_socket(at(2, 2))
+  expect middles.any(middle => patch.all(((x, y)) => {
+    frame.scene.spot_at(frame.camera, frame.camera.project(middle.moved(x, y))) == at(2, 2)
+  }))
+}
+
+test "the cursor can be seen among the tallest steps, and hides nobody's number" {
+  set_time_limit(5m)
+  draft = drawn("6S 6F 6\n6 {each(".", "1", "2", "5")} 6\n6 6 6")
+  for cursor in [at(2, 2), at(3, 2), at(3, 3), at(2, 1), at(2, 3)] {
+    frame = on_bench(draft, cursor)
+    frame.expect_numbers()
+    expect all_spots().filter(spot => frame.has_cursor(spot)) == [cursor]
   }
 }
