@@ -244,6 +244,69 @@ main {
   font-size: 0.85rem;
 }
 
+/* The workshop */
+
+.bench {
+  grid-template-rows: 1fr auto auto auto 1fr;
+}
+
+/* There's room for the longest verdict, so that the canvas and the tools stay where they are. */
+.verdict {
+  min-height: 2lh;
+  margin: 0;
+  color: var(--soft);
+  font-weight: 600;
+}
+
+.verdict.works {
+  color: var(--gold);
+}
+
+.bench .report p {
+  min-height: 2lh;
+}
+
+.toolbox {
+  grid-area: controls;
+  display: grid;
+  gap: 8px;
+}
+
+.toolbox > div {
+  display: flex;
+  gap: 4px;
+}
+
+.toolbox button {
+  flex: 1;
+  min-width: 0;
+  height: 42px;
+  min-height: 0;
+  padding: 0;
+  touch-action: manipulation;
+}
+
+.toolbox .no-arrow {
+  flex: 2;
+}
+
+.toolbox .labeled button {
+  flex-direction: column;
+  gap: 2px;
+  height: 52px;
+  font-size: 0.75rem;
+}
+
+.page .toolbox button[aria-pressed="true"] {
+  border-color: var(--gold);
+  background: rgb(255 211 107 / 0.16);
+  color: var(--gold);
+}
+
+.point-right svg { rotate: 90deg }
+.point-down svg { rotate: 180deg }
+.point-left svg { rotate: 270deg }
+
 /* The dialogs */
 
 dialog {
@@ -349,6 +412,22 @@ dialog > header p {
   .report {
     padding: 6px 12px;
   }
+
+  .bench {
+    grid-template-rows: 1fr auto auto;
+  }
+
+  .toolbox {
+    gap: 4px;
+  }
+
+  .toolbox button {
+    height: 34px;
+  }
+
+  .toolbox .labeled button {
+    height: 42px;
+  }
 }
 
 /* On a phone, the toy goes between the puzzle's name and the buttons. */
@@ -384,5 +463,13 @@ dialog > header p {
 
   .report h3 {
     margin: 0;
+  }
+
+  .bench {
+    grid-template-rows: auto minmax(15rem, 1fr) auto auto;
+  }
+
+  .toolbox {
+    gap: 4px;
   }
 }

@@ -1,7 +1,9 @@
 import icons { Icon }
 import widgets/tooltips
+import ./bench { Bench }
 import ./commands
 import ./help { Help }
+import ./journey
 import ./overlay
 import ./panel { Brief, Controls, Report }
 import ./picker { Picker }
@@ -17,12 +19,16 @@ claim never uses Speaker.ring except [sound.ring]
 view Page() {
   <div class="page dark" on.keydown={commands.press(event)}>
     <Header/>
-    <main>
-      <Brief/>
-      <Toy/>
-      <Report/>
-      <Controls/>
-    </main>
+    if journey.is_building {
+      <Bench/>
+    } else {
+      <main>
+        <Brief/>
+        <Toy/>
+        <Report/>
+        <Controls/>
+      </main>
+    }
     if overlay.shown == :puzzles { <Picker on.close={overlay.close()}/> }
     if overlay.shown == :help { <Help on.close={overlay.close()}/> }
     <tooltips.Tooltips/>

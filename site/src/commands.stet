@@ -3,8 +3,10 @@ import widgets/shortcuts { Command }
 import ./journey
 import ./overlay
 import ./play
+import ./rules/field { Height, highest }
 import ./rules/grid { Direction }
 import ./sound
+import ./workshop { Tool }
 
 pub type Action =
   | nudge(Direction)
@@ -16,8 +18,12 @@ pub type Action =
   | puzzles
   | sound
   | help
+  | move_cursor(Direction)
+  | use_tool(Tool)
+  | cancel_link
+  | undo_edit
 
-pub const commands: List<Command<Action>> = [
+pub const play_commands: List<Command<Action>> = [
   Command { id: :nudge(:up), label: "Nudge up", keys: "up" },
   Command { id: :nudge(:down), label: "Nudge down", keys: "down" },
   Command { id: :nudge(:left), label: "Nudge left", keys: "left" },
@@ -27,18 +33,57 @@ pub const commands: List<Command<Action>> = [
   Command { id: :undo, label: "Undo", keys: "z" },
   Command { id: :start_over, label: "Start over", keys: "r" },
   Command { id: :go_on, label: "Next puzzle", keys: "n" },
+]
+
+pub const workshop_commands: List<Command<Action>> = [
+  Command { id: :move_cursor(:up), label: "Choose the spot above", keys: "up" },
+  Command { id: :move_cursor(:down), label: "Choose the spot below", keys: "down" },
+  Command { id: :move_cursor(:left), label: "Choose the spot to the left", keys: "left" },
+  Command { id: :move_cursor(:right), label: "Choose the spot to the right", keys: "right" },
+  Command { id: :use_tool(:add_stone), label: "Add a stone", keys: "a" },
+  Command { id: :use_tool(:remove), label: "Remove a step", keys: "x" },
+  Command { id: :use_tool(:raise), label: "Raise", keys: "plus" },
+  Command { id: :use_tool(:lower), label: "Lower", keys: "-" },
+  Command { id: :use_tool(:arrow(:up)), label: "Point up", keys: "shift+up" },
+  Command { id: :use_tool(:arrow(:down)), label: "Point down", keys: "shift+down" },
+  Command { id: :use_tool(:arrow(:left)), label: "Point left", keys: "shift+left" },
+  Command { id: :use_tool(:arrow(:right)), label: "Point right", keys: "shift+right" },
+  Command { id: :use_tool(:arrow(none)), label: "No arrow", keys: "n" },
+  Command { id: :use_tool(:link), label: "Link, on each stone", keys: "l" },
+  Command { id: :cancel_link, label: "Give up a link", keys: "escape" },
+  Command { id: :use_tool(:unlink), label: "Unlink", keys: "u" },
+  Command { id: :use_tool(:spring), label: "Move the spring here", keys: "s" },
+  Command { id: :use_tool(:flag), label: "Move the flag here", keys: "f" },
+  Command { id: :undo_edit, label: "Undo an edit", keys: "z" },
+]
+
+// These have no line in the help. On most keyboards, + is typed with Shift.
+const unlisted_commands: List<Command<Action>> = [
+  Command { id: :use_tool(:raise), label: "Raise", keys: "shift+plus" },
+  Command { id: :use_tool(:remove), label: "Remove a step", keys: "delete" },
+] + List.filled_by(highest, i => {
+  Command { id: :use_tool(:height(Height(i + 1))), label: "Height {i + 1}", keys: "{i + 1}" }
+})
+
+pub const common_commands: List<Command<Action>> = [
   Command { id: :puzzles, label: "All the puzzles", keys: "p" },
   Command { id: :sound, label: "Sound on or off", keys: "m" },
   Command { id: :help, label: "How to play", keys: "?" },
 ]
 
+live commands = if journey.is_building {
+  workshop_commands + unlisted_commands + common_commands
+} else {
+  play_commands + common_commands
+}
+
 var listener = shortcuts.Listener()
 
 pub fn press(key: KeyEvent) {
-  chosen = @listener.press(key, commands) else return
+  chosen = @listener.press(key, @commands) else return
 
-  // A key that's held too long mustn't spend a second nudge.
-  if key.repeat { return }
+  // A key that's held too long mustn't spend a second nudge, or make a second edit.
+  if key.repeat and chosen is not :move_cursor(_) { return }
   match chosen {
     :nudge(direction) => play.nudge(direction)
     :skip => play.finish_walk()
@@ -49,5 +94,9 @@ pub fn press(key: KeyEvent) {
     :puzzles => overlay.show(:puzzles)
     :sound => sound.toggle()
     :help => overlay.show(:help)
+    :move_cursor(direction) => workshop.move_cursor(direction)
+    :use_tool(tool) => workshop.use_tool(tool)
+    :cancel_link => workshop.settle()
+    :undo_edit => workshop.take_back()
   }
 }

@@ -1,4 +1,5 @@
 // What the page says about the game.
+import ./rules/draft { Draft, Refusal }
 import ./rules/field { Field, Step }
 import ./rules/game { Game }
 import ./rules/grid { Spot }
@@ -79,4 +80,29 @@ pub fn describe_verdict(judged: Verdict?) -> Text {
   }
 
   if verdict.has_endless_walk { "{finding} It hides an endless walk." } else { finding }
+}
+
+// What's under the workshop's cursor. `linking` is the first stone of a pair that's being made.
+pub fn describe_cursor(draft: Draft, cursor: Spot, linking: Spot?) -> Text {
+  contents = draft.step_at(cursor).map(step => name_of(step)) else "a gap"
+  var text = "In {place_of(cursor)}, {contents}"
+  if cursor == draft.spring { text.add(", with the spring") }
+  if cursor == draft.flag { text.add(", with the flag") }
+  if linking == cursor { return "{text}. Now choose the stone to link it to." }
+  if linking is not none { return "{text}. Press Link to finish the pair here." }
+  partner = draft.field.partner_of(cursor) else return "{text}."
+  "{text}. Its partner is in {place_of(partner)}."
+}
+
+pub table explain_edit_refusal(refusal: Refusal) -> Str {
+  :off_grid       => "That spot is off the field."
+  :no_step        => "That spot is a gap. Add a stone there first."
+  :has_step       => "There's already a step there."
+  :has_spring     => "The spring is on that step, so move the spring first."
+  :has_flag       => "The flag is on that step, so move the flag first."
+  :no_such_height => "Heights run from 1 to 6."
+  :same_stone     => "A link needs two different stones, so nothing was linked."
+  :already_linked => "That's already a piston, and only stones can be linked."
+  :not_linked     => "That's a stone, so it has no link."
+  :no_free_color  => "All eight colors are in use, so unlink a pair first."
 }

@@ -1,8 +1,10 @@
 // The dialog that explains the rules and lists the keys.
 import widgets/dialog
 import widgets/shortcuts
-import ./commands { commands }
+import ./commands { common_commands, play_commands }
 import ./overlay { Heading }
+
+const play_keys = play_commands + common_commands
 
 pub view Help(on.close) {
   <dialog.Dialog class="help" aria-label="How to play" on.close={on.close()}>
@@ -26,7 +28,7 @@ pub view Help(on.close) {
           "If the very same board comes back, the walk is stopped and cheered. Each puzzle marked ∞ hides one."
         </Rule>
       </ul>
-      <shortcuts.Sheet commands={commands}/>
+      <shortcuts.Sheet commands={play_keys}/>
     </div>
   </dialog.Dialog>
 }

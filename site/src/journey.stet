@@ -1,4 +1,5 @@
-// Which puzzle is open. The address decides, so that links and the Back button work.
+// Which puzzle is open, or whether the workshop is. The address decides, so that links and the Back
+// button work.
 import router
 import time
 import ./commentary
@@ -8,15 +9,27 @@ import ./progress
 import ./rules/campaign { stages }
 import ./rules/catalog
 import ./rules/stage { Stage }
+import ./workshop
 
 live wanted = router.query("puzzle")
+live wanted_workshop = router.query("workshop")
+
+pub var is_building = false
 
 // This is none for a puzzle that isn't in the campaign.
 pub live position = stages.find_where(stage => stage.id == play.stage.id)
 pub live flag_count = stages.count(stage => progress.shows_flag(stage.id))
 
 task follow_address {
-  restart on @wanted
+  restart on @wanted, @wanted_workshop
+
+  @is_building = @wanted_workshop is not none
+  if @is_building {
+    // This leaves any walk that was being shown.
+    play.start_over()
+    workshop.settle()
+    return
+  }
 
   id = @wanted else ""
   match catalog.find(id) {
@@ -30,12 +43,23 @@ fn first_unsolved() -> Stage {
   stages.first_where(stage => not progress.has_flag(stage.id)) else stages[0]
 }
 
-pub fn go_to(id: Str) {
-  if id == play.stage.id { return }
+pub fn is_open(id: Str) -> Bool { not @is_building and id == play.stage.id }
 
+pub fn go_to(id: Str) {
+  if not is_open(id) { leave_for("?puzzle={id}") }
+}
+
+pub fn go_to_workshop() {
+  if not @is_building { leave_for("?workshop") }
+}
+
+fn leave_for(address: Href) {
   // A bare address means the first puzzle that's left, which may be another by the time of Back.
-  if @wanted != play.stage.id { router.replace("?puzzle={play.stage.id}") }
-  router.push("?puzzle={id}")
+  if @wanted_workshop is none and @wanted != play.stage.id {
+    router.replace("?puzzle={play.stage.id}")
+  }
+
+  router.push(address)
 }
 
 // Wild fields never run out. At the end of the campaign, the player chooses what comes next.

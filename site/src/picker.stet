@@ -3,7 +3,6 @@ import icons { Icon }
 import widgets/dialog
 import ./journey
 import ./overlay { Heading }
-import ./play
 import ./progress
 import ./rules/campaign
 import ./rules/puzzle { Puzzle }
@@ -39,11 +38,20 @@ pub view Picker(on.close) {
         <Icon name={icons.dices}/>"A wild field"
       </button>
     </div>
+    <h3>"Your own"</h3>
+    <button
+      on.click={
+        journey.go_to_workshop()
+        on.close()
+      }
+    >
+      <Icon name={icons.hammer}/>"Workshop"
+    </button>
   </dialog.Dialog>
 }
 
 view Tile(stage: Stage, on.click) {
-  live is_open = stage.id == play.stage.id
+  live is_open = journey.is_open(stage.id)
 
   <button class="plain tile" aria-current={@is_open} autofocus={@is_open} on.click={on.click()}>
     <Thumbnail puzzle={stage.puzzle}/>

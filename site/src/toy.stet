@@ -1,6 +1,7 @@
 // The canvas that the toy is drawn on.
 import browser
 import ./commentary
+import ./journey
 import ./play
 import ./rules/grid { Spot }
 import ./scene/brush { Brush }
@@ -12,7 +13,7 @@ import ./scene/scene { Scene }
 var pointed_at: Spot? = none
 
 task forget_step {
-  restart on play.stage.id
+  restart on play.stage.id, journey.is_building
 
   @pointed_at = none
 }
@@ -26,13 +27,13 @@ live is_on_choice =
 
 pub view Toy() {
   // The arrow keys and the buttons do whatever a click here does.
-  <div class="toy" role="presentation" on.click={choose(spot_under(event))}>
+  <div class="toy" role="presentation" on.click={choose(step_under(event))}>
     <canvas
       role="img"
       aria-label={commentary.describe_board(play.game.board(), play.stage.puzzle.flag)}
       class.clickable={@is_on_choice}
       on.mount={await keep_painting(element)}
-      on.pointermove={if not event.touch { @pointed_at = spot_under(event) }}
+      on.pointermove={if not event.touch { @pointed_at = step_under(event) }}
       on.pointerleave={if not event.touch { @pointed_at = none }}
     ></canvas>
     if @inspected is some(spot) {
@@ -41,9 +42,11 @@ pub view Toy() {
   </div>
 }
 
-fn spot_under(event: PointerEvent) -> Spot? {
-  camera = camera_for(event.width, event.height)
-  scene(event.time_stamp / 1000.0).spot_at(camera, Pixel { x: event.x, y: event.y })
+fn step_under(event: PointerEvent) -> Spot? { spot_under(scene(event.time_stamp / 1000.0), event) }
+
+pub fn spot_under(shown: Scene, event: PointerEvent) -> Spot? {
+  camera = Camera.framing(shown.spots(), event.width, event.height)
+  shown.spot_at(camera, Pixel { x: event.x, y: event.y })
 }
 
 // Choosing a step next to the spring nudges it that way. Any other step just shows its partner.
@@ -55,30 +58,31 @@ fn choose(chosen: Spot?) {
 }
 
 fn keep_painting(canvas: HTMLCanvasElement) {
-  pen = canvas.get_context("2d") else return
   loop {
     now = await Window.next_frame()
-    (width, height) = wipe(canvas, pen)
-    with Canvas = BrowserCanvas { pen } {
-      scene(now / 1000.0).draw(Brush { camera: camera_for(width, height) })
-    }
+    paint(canvas, scene(now / 1000.0))
   }
 }
 
-fn camera_for(width: F64, height: F64) -> Camera {
-  Camera.framing(play.stage.puzzle.start.field.steps.keys(), width, height)
+pub fn paint(canvas: HTMLCanvasElement, shown: Scene) {
+  pen = canvas.get_context("2d") else return
+  (width, height) = wipe(canvas, pen)
+  with Canvas = BrowserCanvas { pen } {
+    shown.draw(Brush { camera: Camera.framing(shown.spots(), width, height) })
+  }
 }
 
 // For someone who has asked for less motion, nothing moves but the walk itself.
+pub fn is_calm() -> Bool { Window.matches_media("(prefers-reduced-motion: reduce)") }
+
 fn scene(seconds: F64) -> Scene {
-  is_calm = Window.matches_media("(prefers-reduced-motion: reduce)")
   Scene {
     stride: play.stride,
     flag: play.stage.puzzle.flag,
     choices: play.choices,
     inspected: @inspected,
-    celebration: if is_calm { none } else { play.celebration },
-    seconds: if is_calm { 0.0 } else { seconds },
+    celebration: if is_calm() { none } else { play.celebration },
+    seconds: if is_calm() { 0.0 } else { seconds },
   }
 }
 

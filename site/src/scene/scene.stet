@@ -53,7 +53,9 @@ pub fn Scene.draw(self, brush: Brush) {
 
   for piece in @pieces() { @draw_piece(brush, piece) }
   for direction in @choices { draw_invitation(brush, @stride, direction, @seconds) }
-  if @inspected is some(spot) { draw_link(brush, @stride, spot) }
+
+  // A cursor stays put, so its beads would hide the numbers that are being changed.
+  if @inspected is some(spot) and @workbench is none { draw_link(brush, @stride, spot) }
   if @celebration is some(celebration) { celebration.draw(brush) }
 }
 

@@ -334,7 +334,8 @@ test "a pipe of their color joins the two pistons of each pair" {
 
 fn on_bench(draft: Draft, cursor: Spot, linking: Spot? = none) -> Frame {
   workbench = Workbench { spots: all_spots(), cursor, linking }
-  frame_of(Scene { ..standing(draft.board(), draft.flag), workbench })
+  inspected = if draft.step_at(cursor) is none { none } else { some(cursor) }
+  frame_of(Scene { ..standing(draft.board(), draft.flag), inspected, workbench })
 }
 
 fn Frame.has_cursor(self, spot: Spot) -> Bool {
@@ -373,7 +374,8 @@ test "a puzzle looks in the workshop as it does in play, where its gaps have no 
   expect not all_spots().any(spot => frame.has_socket(spot))
 }
 
-test "the first stone of a link is ringed" {
+test "the pair under the cursor is ringed, and so is the first stone of a link" {
+  expect on_bench(drawn("2rS 3F 5r"), at(1, 3)).ringed_in("white") == [at(1, 1), at(1, 3)]
   expect on_bench(drawn("2S 3F 4"), at(3, 3), linking: at(1, 3)).ringed_in("white") == [at(1, 3)]
 }
 

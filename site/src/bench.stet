@@ -1,0 +1,135 @@
+// The workshop's screen: its words, its canvas and its tools.
+import browser
+import icons { Icon }
+import ./commentary
+import ./rules/draft { all_spots }
+import ./rules/field { Height, highest, lowest }
+import ./rules/grid { Direction }
+import ./scene/motion { Stride }
+import ./scene/scene { Scene, Workbench }
+import ./toy
+import ./workshop { Tool }
+
+pub view Bench() {
+  <main class="bench">
+    <section class="brief">
+      <h2>"Workshop"</h2>
+      <p class="verdict" role="status" class.works={workshop.verdict?.can_be_won() == true}>
+        {commentary.describe_verdict(workshop.verdict)}
+      </p>
+    </section>
+    <DraftCanvas/>
+    <section class="report"><p role="status">{workshop.status}</p></section>
+    <section class="toolbox">
+      <Heights/>
+      <Arrows/>
+      <Tools/>
+      <div>
+        <button disabled={not workshop.can_undo} on.click={workshop.take_back()}>
+          <Icon name={icons.undo_2}/>"Undo"
+        </button>
+      </div>
+    </section>
+  </main>
+}
+
+view DraftCanvas() {
+  // The arrow keys do whatever a click here does.
+  <div
+    class="toy"
+    role="presentation"
+    on.click={workshop.choose(toy.spot_under(scene(event.time_stamp / 1000.0), event))}
+  >
+    <canvas
+      role="img"
+      class="clickable"
+      aria-label={commentary.describe_board(workshop.draft.board(), workshop.draft.flag)}
+      on.mount={await keep_painting(element)}
+    ></canvas>
+  </div>
+}
+
+fn keep_painting(canvas: HTMLCanvasElement) {
+  loop {
+    now = await Window.next_frame()
+    toy.paint(canvas, scene(now / 1000.0))
+  }
+}
+
+fn scene(seconds: F64) -> Scene {
+  (draft, cursor) = (workshop.draft, workshop.cursor)
+  Scene {
+    stride: Stride.standing(draft.board()),
+    flag: draft.flag,
+    choices: [],
+    inspected: if draft.step_at(cursor) is none { none } else { cursor },
+    celebration: none,
+    seconds: if toy.is_calm() { 0.0 } else { seconds },
+    workbench: Workbench { spots: all_spots(), cursor, linking: workshop.linking },
+  }
+}
+
+live step = workshop.draft.step_at(workshop.cursor)
+
+// A tool that can't be used here stays enabled, so that pressing it can say why.
+view Heights() {
+  <div role="group" aria-label="Height">
+    <button aria-label="Lower" on.click={workshop.use_tool(:lower)}>
+      <Icon name={icons.minus}/>
+    </button>
+    for height in lowest..=highest {
+      <button
+        aria-label="Height {height}"
+        aria-pressed={@step?.height == height}
+        on.click={workshop.use_tool(:height(Height(height)))}
+      >
+        "{height}"
+      </button>
+    }
+    <button aria-label="Raise" on.click={workshop.use_tool(:raise)}>
+      <Icon name={icons.plus}/>
+    </button>
+  </div>
+}
+
+view Arrows() {
+  <div role="group" aria-label="Arrow">
+    for direction in Direction.all {
+      <button
+        class="point-{direction.name}"
+        aria-label="Point {direction.name}"
+        aria-pressed={@step?.arrow == direction}
+        on.click={workshop.use_tool(:arrow(direction))}
+      >
+        <Icon name={icons.chevrons_up}/>
+      </button>
+    }
+    <button
+      class="no-arrow"
+      aria-pressed={@step is some(it) and it.arrow is none}
+      on.click={workshop.use_tool(:arrow(none))}
+    >
+      "No arrow"
+    </button>
+  </div>
+}
+
+view Tools() {
+  <div class="labeled">
+    <ToolButton tool={:add_stone} icon={icons.circle_plus} label="Add"/>
+    <ToolButton tool={:remove} icon={icons.trash_2} label="Remove"/>
+    <ToolButton
+      tool={:link}
+      icon={icons.link}
+      label="Link"
+      aria-pressed={workshop.linking is not none}
+    />
+    <ToolButton tool={:unlink} icon={icons.unlink} label="Unlink"/>
+    <ToolButton tool={:spring} icon={icons.tornado} label="Spring"/>
+    <ToolButton tool={:flag} icon={icons.flag} label="Flag"/>
+  </div>
+}
+
+view ToolButton(tool: Tool, icon: icons.Drawing, label: Str, ...button) {
+  <button on.click={workshop.use_tool(tool)} ...><Icon name={icon}/>{label}</button>
+}

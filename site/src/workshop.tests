@@ -1,0 +1,296 @@
+import test_tabs { BrowserTab, css, open_blank_tab, role, wait }
+import ./helpers { headline, open, status, title }
+import ./rules/draft { all_spots, at, copied, drawn }
+import ./scene/camera { Camera, floor_at, top_of }
+
+with test_tabs
+
+// Someone at the workshop, who uses only one of these.
+pub type Hand = mouse | finger | keys
+pub data Builder { tab: BrowserTab, hand: Hand }
+
+pub fn builder_at(address: Str, hand: Hand = :keys) -> Builder {
+  tab = open_blank_tab()
+  if hand == :finger { tab.add_touch_screen() }
+  tab.resize(if hand == :finger { 375 } else { 800 }, 720)
+  tab.set_frame_rate(1)
+  tab.visit(address)
+  Builder { tab, hand }
+}
+
+table key_for(label: Str) -> Str {
+  "Height 1"    => "1"
+  "Height 2"    => "2"
+  "Height 3"    => "3"
+  "Height 4"    => "4"
+  "Height 5"    => "5"
+  "Height 6"    => "6"
+  "Lower"       => "-"
+  "Raise"       => "+"
+  "Point up"    => "shift+up"
+  "Point right" => "shift+right"
+  "Point down"  => "shift+down"
+  "Point left"  => "shift+left"
+  "No arrow"    => "n"
+  "Add"         => "a"
+  "Remove"      => "x"
+  "Link"        => "l"
+  "Unlink"      => "u"
+  "Spring"      => "s"
+  "Flag"        => "f"
+  "Undo"        => "z"
+  else          => ""
+}
+
+// Presses the button with this label, or its key.
+pub fn Builder.press(self, label: Str) {
+  match @hand {
+    :mouse => @tab.click(label)
+    :finger => @tab.tap(label)
+    :keys if key_for(label).is_empty() => @tab.press_in(label, "enter")
+    :keys => @tab.press(key_for(label))
+  }
+}
+
+pub fn Builder.go_to(self, row: Int, column: Int) {
+  if @hand == :keys {
+    [from_row, from_column, ..] = digits_in(@cursor_status()) else panic("it names no spot")
+    for _ in 0..(row - from_row).abs() {
+      @tab.press(if row < from_row { "up" } else { "down" })
+    }
+
+    for _ in 0..(column - from_column).abs() {
+      @tab.press(if column < from_column { "left" } else { "right" })
+    }
+
+    return
+  }
+
+  spot = at(row, column)
+  saved_code = @tab.stored(:local, "spring-draft")?.replace("\"", "") else ""
+  step = (read_code(saved_code) else copied("one-good-push")).step_at(spot)
+  size = @tab.bounding_box(css("canvas"))
+  pixel = Camera.framing(all_spots(), size.width, size.height)
+    .project(step.map(it => top_of(spot, F64(it.height))) else floor_at(spot))
+  if @hand == :finger {
+    @tab.finger_down(css("canvas"), pixel.x, pixel.y)
+    @tab.finger_up()
+  } else {
+    @tab.point_at(css("canvas"), pixel.x, pixel.y)
+    @tab.pointer_down()
+    @tab.pointer_up()
+  }
+}
+
+// Any arrow key puts the cursor's place back on show.
+fn Builder.cursor_status(self) -> Text {
+  if not status(@tab).starts_with("In row") { @tab.press("up") }
+  status(@tab)
+}
+
+fn digits_in(text: Str) -> List<Int> {
+  text.bytes.filter(byte => byte.is_digit()).map(byte => Int(byte) - '0')
+}
+
+pub fn Builder.use_at(self, row: Int, column: Int, label: Str) {
+  @go_to(row, column)
+  @press(label)
+}
+
+// A click or a tap on the second stone is enough.
+pub fn Builder.link(self, first: (Int, Int), second: (Int, Int)) {
+  @use_at(first.0, first.1, "Link")
+  @go_to(second.0, second.1)
+  if @hand == :keys { @press("Link") }
+}
+
+pub fn Builder.verdict(self) -> Text { @tab.texts(css(".verdict")).join("") }
+
+pub fn Builder.shows(self, field: Str) -> Bool { shows(@tab, drawn(field)) }
+
+// Whether the canvas is described as having just these steps, in whatever order.
+pub fn shows(tab: BrowserTab, expected: Draft) -> Bool {
+  sentences(tab.name_of(css("canvas")))
+    == sentences(commentary.describe_board(expected.board(), expected.flag))
+}
+
+fn sentences(text: Str) -> List<Text> {
+  text.split('.').list().map(part => Text(part.trim())).sorted()
+}
+
+pub const first_draft = ". 6r 2b 4g 6y .\n2S 1r 5b 3g 1y 5F"
+
+test "the list of puzzles opens the first draft at its own address, and Back leaves it" {
+  tab = open("/")
+  tab.click("Puzzles")
+  tab.click("Workshop")
+  expect tab.address() == "/?workshop" and title(tab) == "Workshop"
+  expect shows(tab, drawn(first_draft)) and tab.is_disabled("Undo")
+  tab.back()
+  expect tab.address() == "/?puzzle=one-good-push" and headline(tab) == "1 nudge left"
+}
+
+test "the list leads from the workshop to any puzzle, even the one that was last open" {
+  tab = open("/?workshop")
+  tab.press("p")
+  expect tab.count(css(".tile[aria-current=true]")) == 0
+  tab.click(css(".tile", showing: "One Good Push"))
+  expect title(tab) == "One Good Push"
+  tab.back()
+  expect title(tab) == "Workshop"
+}
+
+test "heights change with their partners, the verdict follows, and a reload keeps them" {
+  set_time_limit(2m)
+  me = builder_at("/?workshop", hand: each(Hand.all))
+  expect me.verdict() == "Can be won in 1 nudge, in 1 way."
+  me.use_at(2, 2, "Raise")
+  expect me.shows(". 5r 2b 4g 6y .\n2S 2r 5b 3g 1y 5F")
+  expect me.verdict() == "The flag can't be reached in 7 nudges."
+  me.press("Undo")
+  expect me.shows(first_draft) and me.verdict() == "Can be won in 1 nudge, in 1 way."
+  me.press("Lower")
+  expect me.shows(first_draft) and status(me.tab) == "Heights run from 1 to 6."
+  me.use_at(2, 6, "Height 2")
+  expect me.verdict() == "The flag has to begin higher than the spring."
+  me.tab.reload()
+  expect me.shows(". 6r 2b 4g 6y .\n2S 1r 5b 3g 1y 2F") and me.tab.is_disabled("Undo")
+}
+
+test "a pair is broken and made again, and each refused edit says why" {
+  set_time_limit(2m)
+  me = builder_at("/?workshop", hand: each(Hand.all))
+  me.use_at(1, 2, "Remove")
+  expect me.shows(". . 2b 4g 6y .\n2S 1 5b 3g 1y 5F")
+  expect me.verdict() == "The flag can't be reached in 7 nudges."
+  me.use_at(3, 1, "Height 4")
+  expect me.shows(". . 2b 4g 6y .\n2S 1 5b 3g 1y 5F\n4")
+  me.link((2, 2), (3, 1))
+  built = ". . 2b 4g 6y .\n2S 1r 5b 3g 1y 5F\n6r"
+  expect me.shows(built) and me.verdict() == "Can be won in 1 nudge, in 1 way."
+
+  for (row, column, label, reason) in [
+    (2, 1, "Remove", "The spring is on that step, so move the spring first."),
+    (2, 6, "Remove", "The flag is on that step, so move the flag first."),
+    (2, 1, "Flag", "The spring is on that step, so move the spring first."),
+    (1, 1, "Spring", "That spot is a gap. Add a stone there first."),
+    (2, 1, "Add", "There's already a step there."),
+    (2, 1, "Unlink", "That's a stone, so it has no link."),
+    (2, 3, "Link", "That's already a piston, and only stones can be linked."),
+  ] {
+    me.use_at(row, column, label)
+    expect status(me.tab) == reason and me.shows(built)
+  }
+
+  me.link((2, 1), (2, 3))
+  expect status(me.tab) == "That's already a piston, and only stones can be linked."
+  expect me.shows(built)
+
+  // None of those left anything to undo.
+  for _ in 0..3 { me.press("Undo") }
+  expect me.shows(first_draft) and me.tab.is_disabled("Undo")
+}
+
+test "every other tool works too, however it's pressed" {
+  set_time_limit(2m)
+  me = builder_at("/?workshop", hand: each(Hand.all))
+  me.use_at(2, 3, "Unlink")
+  me.press("Spring")
+  me.use_at(5, 6, "Add")
+  me.press("Flag")
+  for (label, step) in [
+    ("Lower", "2"),
+    ("Height 1", "1"),
+    ("Height 3", "3"),
+    ("Height 5", "5"),
+    ("Height 6", "6"),
+    ("Point up", "6^"),
+    ("Point right", "6>"),
+    ("Point down", "6v"),
+    ("Point left", "6<"),
+    ("No arrow", "6"),
+  ] {
+    me.press(label)
+    expect me.shows(". 6r 2 4g 6y .\n2 1r 5S 3g 1y 5\n.\n.\n. . . . . {step}F")
+    expect label == "Lower" or me.tab.attribute(label, "aria-pressed") == "true"
+    expect me.tab.count(css(".toolbox [aria-pressed=true]")) == 2
+  }
+}
+
+test "the cursor says what's under it, follows a held key, and stops at the edge" {
+  me = builder_at("/?workshop")
+  expect status(me.tab) == "In row 2, column 1, stone at 2, with the spring."
+  me.tab.press("right")
+  expect status(me.tab) == "In row 2, column 2, red piston at 1. Its partner is in row 1, column 2."
+  me.tab.key_down("down")
+  for _ in 0..5 { me.tab.key_repeat("down") }
+  expect status(me.tab) == "In row 5, column 2, a gap."
+}
+
+test "+ raises a step with Shift or without it, and Delete removes one" {
+  me = builder_at("/?workshop")
+  me.go_to(1, 3)
+  me.tab.press("+")
+  me.tab.key_down("+")
+  me.tab.key_up("+")
+  me.tab.press("shift++")
+  expect me.shows(". 6r 5b 4g 6y .\n2S 1r 2b 3g 1y 5F")
+  me.tab.press("delete")
+  expect me.shows(". 6r . 4g 6y .\n2S 1r 2 3g 1y 5F")
+}
+
+test "a link that's given up links nothing" {
+  me = builder_at("/?workshop")
+  me.press("Link")
+  expect status(me.tab).ends_with("Now choose the stone to link it to.")
+  me.tab.press(each("escape", "l", "z", "2"))
+  expect me.tab.attribute("Link", "aria-pressed") == "false"
+  Builder { ..me, hand: :mouse }.go_to(2, 6)
+  expect me.shows(first_draft) and me.tab.is_disabled("Undo")
+}
+
+test "two tabs share the one draft, and Undo goes back through the edits of both" {
+  (first, second) = (builder_at("/?workshop"), builder_at("/?workshop"))
+  first.use_at(2, 1, "Height 3")
+  second.use_at(2, 6, "Height 6")
+  expect first.shows(". 6r 2b 4g 6y .\n3S 1r 5b 3g 1y 6F")
+  first.press("Undo")
+  expect second.shows(". 6r 2b 4g 6y .\n3S 1r 5b 3g 1y 5F")
+  first.press("Undo")
+  expect second.shows(first_draft) and first.tab.is_disabled("Undo")
+}
+
+test "a draft that can't be read gives way to the first, and one that can't be saved still works" {
+  me = builder_at("/")
+  me.tab.store(:local, "spring-draft", each("[nonsense", `"0624"`))
+  me.tab.visit("/?workshop")
+  expect me.shows(first_draft)
+  me.tab.set_storage_full(true)
+  me.press("Raise")
+  me.press("Raise")
+  me.press("Undo")
+  expect me.shows(". 6r 2b 4g 6y .\n3S 1r 5b 3g 1y 5F")
+}
+
+test "the real canvas shows the draft as it's changed, and the cursor" {
+  me = builder_at("/?workshop")
+  me.use_at(4, 4, "Height 5")
+  wait(2s)
+  size = me.tab.bounding_box(css("canvas"))
+  (camera, top) = (Camera.framing(all_spots(), size.width, size.height), top_of(at(4, 4), 5.0))
+  colors = [top.moved(0.3, 0.0), top.moved(0.354, 0.354)].map(place => {
+    pixel = camera.project(place)
+    color = me.tab.color_at(css("canvas"), pixel.x, pixel.y)
+    (color.r, color.g, color.b)
+  })
+
+  // These are a stone's gray and the cursor's mint.
+  expect colors == [(146, 151, 170), (133, 255, 214)]
+}
+
+test "the workshop fits on a phone without scrolling" {
+  tab = builder_at("/?workshop", hand: :finger).tab
+  (toy, button) = (tab.bounding_box(css("canvas")), tab.bounding_box("Undo"))
+  expect not tab.overflows_horizontally(css("html"))
+  expect toy.height >= 300.0 and button.y + button.height <= 720.0
+}
