@@ -119,6 +119,12 @@ main {
   text-transform: uppercase;
 }
 
+.kicker button {
+  margin-left: auto;
+  letter-spacing: 0;
+  text-transform: none;
+}
+
 .medals {
   display: inline-flex;
   gap: 4px;

@@ -53,6 +53,11 @@ pub fn go_to_workshop() {
   if not @is_building { leave_for("?workshop") }
 }
 
+pub fn edit_a_copy() {
+  workshop.copy_puzzle(play.stage.puzzle)
+  go_to_workshop()
+}
+
 fn leave_for(address: Href) {
   // A bare address means the first puzzle that's left, which may be another by the time of Back.
   if @wanted_workshop is none and @wanted != play.stage.id {

@@ -245,7 +245,7 @@ test "a damaged link opens the puzzle that it names, or says that it couldn't" (
 test "a handmade link is played like a wild field, and keeps a flag of its own" {
   tab = open("/?puzzle={shared_id}")
   expect title(tab) == "A Handmade Field" and headline(tab) == "3 nudges left"
-  expect tab.is_visible("From the workshop") and tab.count(css(".brief .medal")) == 1
+  expect tab.is_visible("Handmade") and tab.count(css(".brief .medal")) == 1
   follow_hints(tab)
   expect headline(tab) == "You reached the flag!"
   tab.reload()

@@ -12,11 +12,14 @@ pub view Brief() {
       if journey.position is some(index) {
         <span>"Puzzle {index + 1} of {campaign.stages.size}"</span>
       } else if play.stage.origin == :handmade {
-        <span>"From the workshop"</span>
+        <span>"Handmade"</span>
       } else {
         <span>"Freshly grown"</span>
       }
       <Medals stage={play.stage}/>
+      <button class="small" on.click={journey.edit_a_copy()}>
+        <Icon name={icons.hammer}/>"Edit a copy"
+      </button>
     </p>
     <h2>{play.stage.title}</h2>
     <p class="tip">{play.stage.tip}</p>

@@ -8,6 +8,7 @@ import ./rules/code { code_of, read_code }
 import ./rules/draft { Draft, Refusal, is_on_grid }
 import ./rules/field { Height }
 import ./rules/grid { Direction, Spot }
+import ./rules/puzzle { Puzzle }
 import ./rules/verdict { judge }
 
 const new_stone_height = 3
@@ -75,6 +76,11 @@ fn apply(tool: Tool, first: Spot?) {
 fn begin_link() {
   @draft.require_stone(@cursor)
   @linking = @cursor
+}
+
+pub fn copy_puzzle(puzzle: Puzzle) {
+  change_to(Draft.copy_of(puzzle))
+  @cursor = puzzle.start.spring
 }
 
 // An edit that changes nothing leaves nothing to undo.

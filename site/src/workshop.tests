@@ -1,5 +1,5 @@
 import test_tabs { BrowserTab, css, open_blank_tab, role, wait }
-import ./helpers { headline, open, status, title }
+import ./helpers { headline, open, pixel_of, play_out, status, title }
 import ./rules/draft { all_spots, at, copied, drawn }
 import ./scene/camera { Camera, floor_at, top_of }
 
@@ -293,4 +293,82 @@ test "the workshop fits on a phone without scrolling" {
   (toy, button) = (tab.bounding_box(css("canvas")), tab.bounding_box("Undo"))
   expect not tab.overflows_horizontally(css("html"))
   expect toy.height >= 300.0 and button.y + button.height <= 720.0
+}
+
+test "a copy of The Last Stair has no color to spare, and Undo goes back to before the copy" {
+  set_time_limit(2m)
+  me = builder_at("/?puzzle=the-last-stair", hand: each(Hand.all))
+  stair = copied("the-last-stair")
+  me.press("Edit a copy")
+  expect me.tab.address() == "/?workshop" and me.verdict() == "Can be won in 7 nudges, in 1 way."
+  me.link((1, 4), (1, 3))
+  expect status(me.tab) == "All eight colors are in use, so unlink a pair first."
+  expect shows(me.tab, stair)
+
+  me.use_at(3, 3, "Unlink")
+  lower_rows = "4 5 6c 5y 1\n3o 6b 2 2y 6m\n1b 4g 5 1m 5v\n4o> 3g 1c^ 2S 4p<"
+  expect me.shows("3p 4F 2 3 2\n{lower_rows}")
+  me.link((1, 4), (1, 3))
+  expect me.shows("3p 4F 4r 3r 2\n{lower_rows}")
+
+  for _ in 0..2 { me.press("Undo") }
+  me.use_at(3, 4, "Spring")
+  expect me.verdict() == "The flag can't be reached in 7 nudges."
+  for _ in 0..2 { me.press("Undo") }
+  expect me.shows(first_draft)
+}
+
+test "a copy is of the starting field, and its endless walk depends on where the flag is" {
+  me = builder_at("/?puzzle=perpetual-motion")
+  play_out(me.tab, "<")
+  me.press("Edit a copy")
+  expect me.shows("5 1y 2S 1\n4m> 2r 1gv 5F\n6g^ 3m 5r< 6y")
+  expect me.verdict() == "Can be won in 2 nudges, in 1 way. It hides an endless walk."
+  me.use_at(2, 1, "Flag")
+  expect me.verdict() == "Can be won in 1 nudge, in 1 way."
+  me.use_at(3, 4, "Flag")
+  expect me.verdict() == "The flag can't be reached in 7 nudges. It hides an endless walk."
+}
+
+test "a wild field and a daily one can be copied too" {
+  id = each("wild-7", "daily-2027-01-08")
+  me = builder_at("/?puzzle={id}")
+  me.press("Edit a copy")
+  me.tab.reload()
+  expect shows(me.tab, copied(id))
+}
+
+test "leaving for the workshop during a winning walk keeps its flag, and shows it at once" {
+  me = builder_at("/")
+  me.tab.press("right")
+  me.press("Edit a copy")
+  me.tab.press("p")
+  expect me.tab.is_visible("1 of 18 flags reached")
+  me.tab.press("escape")
+  me.tab.back()
+  expect title(me.tab) == "One Good Push" and headline(me.tab) == "1 nudge left"
+}
+
+test "Undo still goes back after a puzzle has been played, and a puzzle's keys edit nothing" {
+  me = builder_at("/?workshop")
+  me.press("Raise")
+  me.tab.press("p")
+  me.tab.click(css(".tile", showing: "Hairpin"))
+  play_out(me.tab, "^")
+  for key in ["z", "z", "6", "x", "a", "shift+up"] { me.tab.press(key) }
+  me.tab.back()
+  expect me.shows(". 6r 2b 4g 6y .\n3S 1r 5b 3g 1y 5F")
+  me.press("Undo")
+  expect me.shows(first_draft)
+}
+
+test "a step that was tapped isn't still picked after a visit to the workshop" {
+  me = builder_at("/", hand: :finger)
+  pixel = pixel_of(me.tab, 1, 3, 0, 4)
+  me.tab.finger_down(css("canvas"), pixel.x, pixel.y)
+  me.tab.finger_up()
+  expect me.tab.count(css(".caption")) == 1
+  me.press("Edit a copy")
+  me.tab.back()
+  expect title(me.tab) == "One Good Push" and me.tab.count(css(".caption")) == 0
 }
