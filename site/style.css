@@ -112,6 +112,7 @@ main {
   display: flex;
   align-items: center;
   gap: 10px;
+  min-height: 30px;
   margin: 0;
   color: var(--soft);
   font-size: 0.8rem;
@@ -233,6 +234,7 @@ main {
   height: 138px;
   border-radius: 50%;
   font-weight: 700;
+  white-space: normal;
 }
 
 .tools {

@@ -2,6 +2,7 @@
 import browser
 import icons { Icon }
 import ./commentary
+import ./journey
 import ./rules/draft { all_spots }
 import ./rules/field { Height, highest, lowest }
 import ./rules/grid { Direction }
@@ -27,6 +28,9 @@ pub view Bench() {
       <div>
         <button disabled={not workshop.can_undo} on.click={workshop.take_back()}>
           <Icon name={icons.undo_2}/>"Undo"
+        </button>
+        <button class="primary" disabled={workshop.verdict is none} on.click={journey.try_draft()}>
+          <Icon name={icons.play}/>"Try it"
         </button>
       </div>
     </section>

@@ -15,6 +15,7 @@ pub type Action =
   | undo
   | start_over
   | go_on
+  | workshop
   | puzzles
   | sound
   | help
@@ -22,6 +23,7 @@ pub type Action =
   | use_tool(Tool)
   | cancel_link
   | undo_edit
+  | try_draft
 
 pub const play_commands: List<Command<Action>> = [
   Command { id: :nudge(:up), label: "Nudge up", keys: "up" },
@@ -33,6 +35,7 @@ pub const play_commands: List<Command<Action>> = [
   Command { id: :undo, label: "Undo", keys: "z" },
   Command { id: :start_over, label: "Start over", keys: "r" },
   Command { id: :go_on, label: "Next puzzle", keys: "n" },
+  Command { id: :workshop, label: "To the workshop", keys: "w" },
 ]
 
 pub const workshop_commands: List<Command<Action>> = [
@@ -55,6 +58,7 @@ pub const workshop_commands: List<Command<Action>> = [
   Command { id: :use_tool(:spring), label: "Move the spring here", keys: "s" },
   Command { id: :use_tool(:flag), label: "Move the flag here", keys: "f" },
   Command { id: :undo_edit, label: "Undo an edit", keys: "z" },
+  Command { id: :try_draft, label: "Try it", keys: "t" },
 ]
 
 // These have no line in the help. On most keyboards, + is typed with Shift.
@@ -91,6 +95,7 @@ pub fn press(key: KeyEvent) {
     :undo => play.undo()
     :start_over => play.start_over()
     :go_on => journey.go_on()
+    :workshop => journey.go_to_workshop()
     :puzzles => overlay.show(:puzzles)
     :sound => sound.toggle()
     :help => overlay.show(:help)
@@ -98,5 +103,6 @@ pub fn press(key: KeyEvent) {
     :use_tool(tool) => workshop.use_tool(tool)
     :cancel_link => workshop.settle()
     :undo_edit => workshop.take_back()
+    :try_draft => journey.try_draft()
   }
 }

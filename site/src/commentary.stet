@@ -8,6 +8,7 @@ import ./rules/verdict { Verdict }
 import ./rules/walk { Board }
 
 pub const bad_link = "That link doesn't lead to a puzzle, so here's another one."
+pub const no_way = "The flag can't be reached in this field."
 
 pub fn describe(game: Game) -> Text {
   if game.is_won() { return describe_win(game) }

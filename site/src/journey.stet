@@ -23,14 +23,26 @@ pub live flag_count = stages.count(stage => progress.shows_flag(stage.id))
 task follow_address {
   restart on @wanted, @wanted_workshop
 
-  @is_building = @wanted_workshop is not none
-  if @is_building {
-    // This leaves any walk that was being shown.
-    play.start_over()
-    workshop.settle()
-    return
+  @is_building = false
+  match @wanted_workshop {
+    none => open_puzzle()
+    some("try") if workshop.verdict is some(verdict) => play.begin(catalog.trial_of(verdict.puzzle))
+    some(_) => open_workshop()
   }
+}
 
+fn open_workshop() {
+  @is_building = true
+  workshop.settle()
+
+  // This leaves any walk that was being shown.
+  play.start_over()
+
+  // The address may be for a trial of a draft that can't be played any more.
+  if @wanted_workshop != "" { router.replace("?workshop") }
+}
+
+fn open_puzzle() {
   id = @wanted else ""
   match catalog.find(id) {
     some(stage) => play.begin(stage)
@@ -53,6 +65,10 @@ pub fn go_to_workshop() {
   if not @is_building { leave_for("?workshop") }
 }
 
+pub fn try_draft() {
+  if workshop.verdict is not none { leave_for("?workshop=try") }
+}
+
 pub fn edit_a_copy() {
   workshop.copy_puzzle(play.stage.puzzle)
   go_to_workshop()
@@ -69,6 +85,7 @@ fn leave_for(address: Href) {
 
 // Wild fields never run out. At the end of the campaign, the player chooses what comes next.
 pub fn go_on() {
+  if play.is_trial { return go_to_workshop() }
   index = @position else return go_to(any_wild_id())
   if stages.get(index + 1) is some(stage) { go_to(stage.id) } else { overlay.show(:puzzles) }
 }

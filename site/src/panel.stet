@@ -11,15 +11,23 @@ pub view Brief() {
     <p class="kicker">
       if journey.position is some(index) {
         <span>"Puzzle {index + 1} of {campaign.stages.size}"</span>
+      } else if play.is_trial {
+        <span>"Trying it"</span>
       } else if play.stage.origin == :handmade {
         <span>"Handmade"</span>
       } else {
         <span>"Freshly grown"</span>
       }
-      <Medals stage={play.stage}/>
-      <button class="small" on.click={journey.edit_a_copy()}>
-        <Icon name={icons.hammer}/>"Edit a copy"
-      </button>
+      if not play.is_trial {
+        <Medals stage={play.stage}/>
+        <button class="small" on.click={journey.edit_a_copy()}>
+          <Icon name={icons.hammer}/>"Edit a copy"
+        </button>
+      } else if not play.is_won {
+        <button class="small" on.click={journey.go_to_workshop()}>
+          <Icon name={icons.hammer}/>"Back to the workshop"
+        </button>
+      }
     </p>
     <h2>{play.stage.title}</h2>
     <p class="tip">{play.stage.tip}</p>
@@ -50,7 +58,11 @@ pub view Controls() {
   <section class="controls">
     if play.is_won {
       <button class="primary onward" autofocus on.click={journey.go_on()}>
-        <Icon name={icons.arrow_right}/>"Next puzzle"
+        if play.is_trial {
+          <Icon name={icons.hammer}/>"Back to the workshop"
+        } else {
+          <Icon name={icons.arrow_right}/>"Next puzzle"
+        }
       </button>
     } else {
       <Pad/>

@@ -32,6 +32,7 @@ fn are_in_step(stage: Stage, game: Game, playback: Playback?) -> Bool {
   game.puzzle == stage.puzzle and (playback is not some(shown) or game.walks.last() == shown.walk)
 }
 
+pub live is_trial = @stage.origin == :trial
 pub live is_walking = @playback is not none
 pub live is_won = not @is_walking and @game.is_won()
 pub live is_endless = not @is_walking and @game.walks.last()?.ending == :endless
@@ -107,8 +108,8 @@ pub fn way_to(spot: Spot) -> Direction? {
 pub fn ask_for_hint() {
   claim identical((@stage, @game, @playback), old (@stage, @game, @playback))
 
-  if @is_walking { return }
-  @remark = commentary.describe_hint(hint_for(@game) else return)
+  if @is_walking or @game.is_won() { return }
+  @remark = hint_for(@game).map(hint => commentary.describe_hint(hint)) else commentary.no_way
 }
 
 pub fn undo() {

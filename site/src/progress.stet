@@ -13,9 +13,9 @@ live saved = storage.slot("spring-progress", Achievements {})
 var before_nudge = Achievements {}
 
 // Whatever the game has earned is already saved, so there's no moment at which leaving loses it.
-tested claim if play.game.is_won() { has_flag(play.stage.id) }
+tested claim if play.game.is_won() and not play.is_trial { has_flag(play.stage.id) }
 
-tested claim if play.game.walks.any(walk => walk.ending == :endless) {
+tested claim if play.game.walks.any(walk => walk.ending == :endless) and not play.is_trial {
   has_endless_walk(play.stage.id)
 }
 
@@ -36,6 +36,7 @@ fn is_held_back(id: Str) -> Bool { play.is_walking and id == play.stage.id }
 
 // Saves whatever the nudge that has just been taken has earned.
 pub fn record_nudge() {
+  if play.is_trial { return }
   @before_nudge = @saved.value
   match play.game.walks.last()?.ending {
     some(:at_flag) => add_flag(play.stage.id)
@@ -44,15 +45,17 @@ pub fn record_nudge() {
   }
 }
 
-// No handler can give a medal that hasn't been earned, or give one to the wrong puzzle.
+// No handler can give a medal that hasn't been earned, or give one to the wrong puzzle, or to a draft.
 fn add_flag(id: Text) {
   proved require id == play.stage.id and play.game.is_won()
+  proved require play.stage.origin != :trial
 
   @saved.change(it => if not it.flags.has(id) { it.flags.push(id) })
 }
 
 fn add_endless_walk(id: Text) {
   proved require id == play.stage.id and play.game.walks.last()?.ending == :endless
+  proved require play.stage.origin != :trial
 
   @saved.change(it => if not it.endless_walks.has(id) { it.endless_walks.push(id) })
 }

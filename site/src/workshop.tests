@@ -19,27 +19,29 @@ pub fn builder_at(address: Str, hand: Hand = :keys) -> Builder {
 }
 
 table key_for(label: Str) -> Str {
-  "Height 1"    => "1"
-  "Height 2"    => "2"
-  "Height 3"    => "3"
-  "Height 4"    => "4"
-  "Height 5"    => "5"
-  "Height 6"    => "6"
-  "Lower"       => "-"
-  "Raise"       => "+"
-  "Point up"    => "shift+up"
-  "Point right" => "shift+right"
-  "Point down"  => "shift+down"
-  "Point left"  => "shift+left"
-  "No arrow"    => "n"
-  "Add"         => "a"
-  "Remove"      => "x"
-  "Link"        => "l"
-  "Unlink"      => "u"
-  "Spring"      => "s"
-  "Flag"        => "f"
-  "Undo"        => "z"
-  else          => ""
+  "Height 1"             => "1"
+  "Height 2"             => "2"
+  "Height 3"             => "3"
+  "Height 4"             => "4"
+  "Height 5"             => "5"
+  "Height 6"             => "6"
+  "Lower"                => "-"
+  "Raise"                => "+"
+  "Point up"             => "shift+up"
+  "Point right"          => "shift+right"
+  "Point down"           => "shift+down"
+  "Point left"           => "shift+left"
+  "No arrow"             => "n"
+  "Add"                  => "a"
+  "Remove"               => "x"
+  "Link"                 => "l"
+  "Unlink"               => "u"
+  "Spring"               => "s"
+  "Flag"                 => "f"
+  "Undo"                 => "z"
+  "Try it"               => "t"
+  "Back to the workshop" => "w"
+  else                   => ""
 }
 
 // Presses the button with this label, or its key.
@@ -153,6 +155,8 @@ test "heights change with their partners, the verdict follows, and a reload keep
   expect me.shows(first_draft) and status(me.tab) == "Heights run from 1 to 6."
   me.use_at(2, 6, "Height 2")
   expect me.verdict() == "The flag has to begin higher than the spring."
+  me.tab.press("t")
+  expect me.tab.is_disabled("Try it") and title(me.tab) == "Workshop"
   me.tab.reload()
   expect me.shows(". 6r 2b 4g 6y .\n2S 1r 5b 3g 1y 2F") and me.tab.is_disabled("Undo")
 }

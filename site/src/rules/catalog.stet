@@ -5,6 +5,7 @@ import ./campaign
 import ./code { code_of, read_code }
 import ./draft { Draft }
 import ./generator { generate }
+import ./puzzle { Puzzle }
 import ./solver { can_win }
 import ./stage { Stage }
 import ./verdict { judge }
@@ -68,6 +69,14 @@ fn handmade(draft: Draft) -> Stage? {
   Stage(:handmade, handmade_id(draft), "A Handmade Field", tip, verdict.puzzle)
 }
 
+// No link leads to this, since a draft is only in its builder's browser.
+pub fn trial_of(puzzle: Puzzle) -> Stage {
+  claim result.origin == :trial and identical(result.puzzle, puzzle)
+
+  Stage(:trial, "draft", "Your Draft", "Playing doesn't change it, and earns no medals.", puzzle)
+}
+
+expect find("draft") is none
 expect find("hairpin")?.title == "Hairpin"
 expect find("wild-007")?.id == "wild-7"
 expect find("daily-2027-01-08")?.puzzle != find("daily-2027-01-09")?.puzzle

@@ -2,7 +2,8 @@
 import ./puzzle { Puzzle }
 import ./solver
 
-pub type Origin = written | grown | handmade
+// A trial is the player's own draft, which earns no medals.
+pub type Origin = written | grown | handmade | trial
 
 // Progress is saved under the id, and links use it.
 pub data Stage {
