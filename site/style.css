@@ -274,6 +274,15 @@ main {
   min-height: 2lh;
 }
 
+.shared {
+  color: var(--gold);
+}
+
+.shared input {
+  width: 100%;
+  margin-top: 4px;
+}
+
 .toolbox {
   grid-area: controls;
   display: grid;

@@ -7,11 +7,13 @@ import ./journey
 import ./overlay
 import ./panel { Brief, Controls, Report }
 import ./picker { Picker }
+import ./sharing { BrowserCopier, Copier }
 import ./sound
 import ./speaker { BrowserSpeaker, Speaker }
 import ./toy { Toy }
 
 with Speaker = BrowserSpeaker {}
+with Copier = BrowserCopier {}
 
 // Nothing plays a note without going through the switch for the sound.
 claim never uses Speaker.ring except [sound.ring]

@@ -8,6 +8,7 @@ import ./rules/field { Height, highest, lowest }
 import ./rules/grid { Direction }
 import ./scene/motion { Stride }
 import ./scene/scene { Scene, Workbench }
+import ./sharing
 import ./toy
 import ./workshop { Tool }
 
@@ -15,12 +16,26 @@ pub view Bench() {
   <main class="bench">
     <section class="brief">
       <h2>"Workshop"</h2>
-      <p class="verdict" role="status" class.works={workshop.verdict?.can_be_won() == true}>
+      <p class="verdict" role="status" class.works={sharing.can_share}>
         {commentary.describe_verdict(workshop.verdict)}
       </p>
     </section>
     <DraftCanvas/>
-    <section class="report"><p role="status">{workshop.status}</p></section>
+    <section class="report">
+      <p role="status">{workshop.status}</p>
+      <div class="shared" role="status">
+        if sharing.shared is some(shared) {
+          {shared.note}
+          <input
+            id="link"
+            readonly
+            aria-label="Link to share"
+            value={shared.link}
+            on.focus={document.element("input#link").select()}
+          />
+        }
+      </div>
+    </section>
     <section class="toolbox">
       <Heights/>
       <Arrows/>
@@ -31,6 +46,9 @@ pub view Bench() {
         </button>
         <button class="primary" disabled={workshop.verdict is none} on.click={journey.try_draft()}>
           <Icon name={icons.play}/>"Try it"
+        </button>
+        <button disabled={not sharing.can_share} on.click={sharing.share()}>
+          <Icon name={icons.share_2}/>"Share"
         </button>
       </div>
     </section>

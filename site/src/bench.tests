@@ -1,7 +1,9 @@
 // Trying a draft, and sharing it. workshop.tests has the building.
-import test_tabs { css, wait }
+import test_tabs { css, role }
 import ./helpers { headline, play_out, status, title }
-import ./workshop { Hand, builder_at, first_draft }
+import ./rules/catalog { shared_id }
+import ./sharing { Copier }
+import ./workshop { Builder, Hand, builder_at, first_draft }
 
 with test_tabs
 
@@ -71,4 +73,98 @@ test "a trial goes on as it began when another tab edits the draft, and doesn't 
   expect headline(player.tab) == "You reached the flag!"
   player.press("Back to the workshop")
   expect player.shows(". 6r 2b 4g 6y .\n6S 1r 5b 3g 1y 5F")
+}
+
+// Shares the draft, and returns the link from its path on.
+fn share(builder: Builder) -> Text {
+  builder.press("Share")
+  link = builder.tab.value("Link to share")
+  expect builder.tab.copied() == link and builder.tab.has_text(css(".shared"), "has been copied")
+  (site, query) = link.cut('?')
+  expect site.starts_with("http") and site.ends_with("/")
+  "/?{query else ""}"
+}
+
+test "a friend gets the same field, wins it either way, and keeps their own draft" {
+  set_time_limit(2m)
+  me = builder_at("/?puzzle=doubling-back", hand: each(Hand.all))
+  me.press("Edit a copy")
+  me.use_at(1, 1, "Flag")
+  expect me.verdict() == "Can be won in 3 nudges, in 2 ways."
+  link = share(me)
+  expect link == "/?puzzle={shared_id}"
+  me.tab.close()
+
+  friend = builder_at(link, browser: "friend")
+  tab = friend.tab
+  expect title(tab) == "A Handmade Field" and headline(tab) == "3 nudges left"
+  expect friend.shows("5bvF 1o 3m 5c 2c\n3S 2 2b 6y 4m\n2> 1y 5g 2g 6o")
+  expect tab.count(css(".brief .medal")) == 1
+  for way in [">^<", "v^<"] {
+    tab.press("r")
+    play_out(tab, way)
+    expect headline(tab) == "You reached the flag!"
+  }
+
+  tab.reload()
+  expect tab.is_visible(role(:img, "Flag found"))
+  tab.press("p")
+  expect tab.is_visible("0 of 18 flags reached")
+  tab.click("Workshop")
+  expect friend.shows(first_draft)
+  tab.back()
+  friend.press("Edit a copy")
+  expect share(friend) == link
+}
+
+test "a handmade field has its far stone and its own two medals" {
+  set_time_limit(2m)
+  me = builder_at("/?puzzle=perpetual-motion")
+  me.press("Edit a copy")
+  me.use_at(1, 1, "Flag")
+  me.use_at(5, 6, "Height 3")
+  me.press("Point up")
+  expect me.verdict() == "Can be won in 1 nudge, in 1 way. It hides an endless walk."
+  tab = me.tab
+  tab.visit(share(me))
+  expect me.shows("5F 1y 2S 1\n4m> 2r 1gv 5\n6g^ 3m 5r< 6y\n.\n. . . . . 3^")
+  expect headline(tab) == "1 nudge left"
+  expect tab.count(css(".medal")) == 2 and tab.count(css(".earned")) == 0
+  play_out(tab, "v")
+  expect tab.is_visible(role(:img, "Endless walk found")) and tab.count(css(".earned")) == 1
+  tab.click("Undo")
+  play_out(tab, "<")
+  expect status(tab).starts_with("It took 2 steps") and tab.count(css(".earned")) == 2
+  tab.visit("/?puzzle=perpetual-motion")
+  expect tab.count(css(".medal")) == 2 and tab.count(css(".earned")) == 0
+}
+
+test "a link stays on show until the draft changes" {
+  me = builder_at("/?workshop")
+  first = share(me)
+  me.go_to(2, 6)
+  expect me.tab.count(css(".shared input")) == 1
+  me.press("Point up")
+  expect me.tab.count(css(".shared input")) == 0
+  expect share(me) != first
+  me.press("Undo")
+  expect me.tab.count(css(".shared input")) == 0 and share(me) == first
+}
+
+data LockedClipboard {}
+
+LockedClipboard is Copier {
+  fn write(self, _text: Str) -> Copier.write { :refused }
+}
+
+test "the link is still shown if the browser won't copy it" with Copier = LockedClipboard {} {
+  me = builder_at("/?workshop")
+  me.press("Share")
+  expect me.tab.has_text(css(".shared"), "wouldn't copy")
+  expect me.tab.value("Link to share").contains("?puzzle=handmade-")
+}
+
+test "pressing things at random in the workshop breaks nothing" {
+  set_time_limit(5m)
+  builder_at("/?workshop").tab.run_random_steps(60)
 }

@@ -5,6 +5,7 @@ import ./overlay
 import ./play
 import ./rules/field { Height, highest }
 import ./rules/grid { Direction }
+import ./sharing
 import ./sound
 import ./workshop { Tool }
 
@@ -24,6 +25,7 @@ pub type Action =
   | cancel_link
   | undo_edit
   | try_draft
+  | share
 
 pub const play_commands: List<Command<Action>> = [
   Command { id: :nudge(:up), label: "Nudge up", keys: "up" },
@@ -59,6 +61,7 @@ pub const workshop_commands: List<Command<Action>> = [
   Command { id: :use_tool(:flag), label: "Move the flag here", keys: "f" },
   Command { id: :undo_edit, label: "Undo an edit", keys: "z" },
   Command { id: :try_draft, label: "Try it", keys: "t" },
+  Command { id: :share, label: "Share, and copy the link", keys: "c" },
 ]
 
 // These have no line in the help. On most keyboards, + is typed with Shift.
@@ -104,5 +107,6 @@ pub fn press(key: KeyEvent) {
     :cancel_link => workshop.settle()
     :undo_edit => workshop.take_back()
     :try_draft => journey.try_draft()
+    :share => sharing.share()
   }
 }

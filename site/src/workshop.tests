@@ -9,8 +9,8 @@ with test_tabs
 pub type Hand = mouse | finger | keys
 pub data Builder { tab: BrowserTab, hand: Hand }
 
-pub fn builder_at(address: Str, hand: Hand = :keys) -> Builder {
-  tab = open_blank_tab()
+pub fn builder_at(address: Str, hand: Hand = :keys, browser: Str = "tab") -> Builder {
+  tab = open_blank_tab(browser: browser)
   if hand == :finger { tab.add_touch_screen() }
   tab.resize(if hand == :finger { 375 } else { 800 }, 720)
   tab.set_frame_rate(1)
@@ -40,6 +40,7 @@ table key_for(label: Str) -> Str {
   "Flag"                 => "f"
   "Undo"                 => "z"
   "Try it"               => "t"
+  "Share"                => "c"
   "Back to the workshop" => "w"
   else                   => ""
 }
@@ -157,6 +158,7 @@ test "heights change with their partners, the verdict follows, and a reload keep
   expect me.verdict() == "The flag has to begin higher than the spring."
   me.tab.press("t")
   expect me.tab.is_disabled("Try it") and title(me.tab) == "Workshop"
+  expect me.tab.is_disabled("Share")
   me.tab.reload()
   expect me.shows(". 6r 2b 4g 6y .\n2S 1r 5b 3g 1y 2F") and me.tab.is_disabled("Undo")
 }
@@ -332,6 +334,8 @@ test "a copy is of the starting field, and its endless walk depends on where the
   expect me.verdict() == "Can be won in 1 nudge, in 1 way."
   me.use_at(3, 4, "Flag")
   expect me.verdict() == "The flag can't be reached in 7 nudges. It hides an endless walk."
+  me.tab.press("c")
+  expect me.tab.is_disabled("Share") and me.tab.copied() is none
 }
 
 test "a wild field and a daily one can be copied too" {
