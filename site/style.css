@@ -365,6 +365,7 @@ dialog > header p {
 
 .help ul {
   display: grid;
+  align-content: start;
   gap: 12px;
   margin: 0;
   padding: 0;

@@ -380,3 +380,18 @@ test "a step that was tapped isn't still picked after a visit to the workshop" {
   me.tab.back()
   expect title(me.tab) == "One Good Push" and me.tab.count(css(".caption")) == 0
 }
+
+test "How to play explains the edits and their keys, first of all in the workshop" {
+  (address, first_rule) = each(("/", "Reach the flag."), ("/?workshop", "Build a field"))
+  tab = open(address)
+  tab.press("?")
+  expect tab.texts(css(".help li"))[0].starts_with(first_rule)
+  for words in ["keys 1 to 6", "Press Link on one stone", "Point left", "Move the flag here"] {
+    expect tab.has_text(role(:dialog), words)
+  }
+
+  tab.press("x")
+  tab.press("6")
+  tab.press("escape")
+  expect shows(tab, drawn(first_draft))
+}
