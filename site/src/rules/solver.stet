@@ -40,35 +40,6 @@ pub fn winning_nudge(board: Board, flag: Spot, nudges: Int) -> Direction? {
   none
 }
 
-// How many different sequences of at most `nudges` end on the flag.
-pub spec fn ways_to_win(board: Board, flag: Spot, nudges: Int) -> Int {
-  claim result >= 0 and (result > 0) == can_win(board, flag, nudges)
-
-  if board.spring == flag { return 1 }
-  if nudges <= 0 { return 0 }
-  var ways = 0
-  for direction in Direction.all {
-    end = after_nudge(board, direction, flag) else continue
-    ways += ways_to_win(end, flag, nudges - 1)
-  }
-
-  ways
-}
-
-pub fn count_wins(board: Board, flag: Spot, nudges: Int) -> Int {
-  claim result == ways_to_win(board, flag, nudges)
-
-  if board.spring == flag { return 1 }
-  if nudges <= 0 { return 0 }
-  var wins = 0
-  for direction in Direction.all {
-    end = after_nudge(board, direction, flag) else continue
-    wins += count_wins(end, flag, nudges - 1)
-  }
-
-  wins
-}
-
 // The walk that a nudge sets off, or none if the spring can't go that way or is already at the
 // flag.
 fn nudged_walk(board: Board, direction: Direction, flag: Spot) -> Walk? {
@@ -97,4 +68,46 @@ pub fn can_walk_endlessly(board: Board, flag: Spot, nudges: Int) -> Bool {
   }
 
   false
+}
+
+// How many different sequences of at most `nudges` end on the flag.
+pub spec fn ways_to_win(board: Board, flag: Spot, nudges: Int) -> Int {
+  claim result >= 0 and (result > 0) == can_win(board, flag, nudges)
+
+  if board.spring == flag { return 1 }
+  if nudges <= 0 { return 0 }
+  var ways = 0
+  for direction in Direction.all {
+    end = after_nudge(board, direction, flag) else continue
+    ways += ways_to_win(end, flag, nudges - 1)
+  }
+
+  ways
+}
+
+// The fewest nudges that win, how many sequences of that many do, and the fewest that set off an
+// endless walk. Whatever the nudges can't do is given one more than there are.
+pub data Survey { to_win: Int, ways: Int, to_endless: Int }
+
+// This takes each walk just once, since the workshop waits for it after every edit.
+pub fn survey(board: Board, flag: Spot, nudges: Int) -> Survey {
+  require nudges >= 0
+  claim 0 <= result.to_win <= nudges + 1 and 0 <= result.to_endless <= nudges + 1
+  claim every n in 0..=nudges { can_win(board, flag, n) == (n >= result.to_win) }
+  claim result.ways == ways_to_win(board, flag, min(result.to_win, nudges))
+  claim every n in 0..=nudges { hides_endless_walk(board, flag, n) == (n >= result.to_endless) }
+
+  var found = Survey { to_win: nudges + 1, ways: 0, to_endless: nudges + 1 }
+  if board.spring == flag { return Survey { ..found, to_win: 0, ways: 1 } }
+  if nudges == 0 { return found }
+  for direction in Direction.all {
+    walk = nudged_walk(board, direction, flag) else continue
+    rest = survey(walk.last(), flag, nudges - 1)
+    if rest.to_win + 1 < found.to_win { found = Survey { ..found, to_win: rest.to_win + 1, ways: 0 } }
+    if rest.to_win + 1 == found.to_win { found.ways += rest.ways }
+    to_endless = if walk.ending == :endless { 1 } else { rest.to_endless + 1 }
+    found.to_endless = min(found.to_endless, to_endless)
+  }
+
+  found
 }

@@ -1,7 +1,7 @@
 // Whether a draft works as a puzzle.
 import ./draft { Draft }
 import ./puzzle { Puzzle }
-import ./solver { can_walk_endlessly, can_win, count_wins, hides_endless_walk, ways_to_win }
+import ./solver { can_win, hides_endless_walk, survey, ways_to_win }
 
 pub const most_nudges = 7
 
@@ -37,15 +37,11 @@ pub fn judge(draft: Draft) -> Verdict? {
       and every fewer in 0..nudges { not can_win(start, flag, fewer) }
   }
 
-  var nudges = 1
-  loop {
-    puzzle = try Puzzle.of(draft.board(), draft.flag, nudges)
-    ways = count_wins(puzzle.start, puzzle.flag, nudges)
-    if ways > 0 or nudges == most_nudges {
-      has_endless_walk = can_walk_endlessly(puzzle.start, puzzle.flag, nudges)
-      return Verdict { puzzle, ways, has_endless_walk }
-    }
-
-    nudges += 1
+  found = survey(draft.board(), draft.flag, most_nudges)
+  allowance = min(found.to_win, most_nudges)
+  Verdict {
+    puzzle: try Puzzle.of(draft.board(), draft.flag, allowance),
+    ways: found.ways,
+    has_endless_walk: found.to_endless <= allowance,
   }
 }
