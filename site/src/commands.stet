@@ -68,9 +68,10 @@ pub const workshop_commands: List<Command<Action>> = [
 const unlisted_commands: List<Command<Action>> = [
   Command { id: :use_tool(:raise), label: "Raise", keys: "shift+plus" },
   Command { id: :use_tool(:remove), label: "Remove a step", keys: "delete" },
-] + List.filled_by(highest, i => {
-  Command { id: :use_tool(:height(Height(i + 1))), label: "Height {i + 1}", keys: "{i + 1}" }
-})
+]
+  + List.filled_by(highest, i => {
+    Command { id: :use_tool(:height(Height(i + 1))), label: "Height {i + 1}", keys: "{i + 1}" }
+  })
 
 pub const common_commands: List<Command<Action>> = [
   Command { id: :puzzles, label: "All the puzzles", keys: "p" },

@@ -45,7 +45,8 @@ pub fn record_nudge() {
   }
 }
 
-// No handler can give a medal that hasn't been earned, or give one to the wrong puzzle, or to a draft.
+// No handler can give a medal that hasn't been earned, or give one to the wrong puzzle, or to a
+// draft.
 fn add_flag(id: Text) {
   proved require id == play.stage.id and play.game.is_won()
   proved require play.stage.origin != :trial

@@ -76,13 +76,13 @@ pub spec fn ways_to_win(board: Board, flag: Spot, nudges: Int) -> Int {
 
   if board.spring == flag { return 1 }
   if nudges <= 0 { return 0 }
-  var ways = 0
-  for direction in Direction.all {
-    end = after_nudge(board, direction, flag) else continue
-    ways += ways_to_win(end, flag, nudges - 1)
-  }
-
-  ways
+  Direction.all.sum(direction => {
+    if after_nudge(board, direction, flag) is some(end) {
+      ways_to_win(end, flag, nudges - 1)
+    } else {
+      0
+    }
+  })
 }
 
 // The fewest nudges that win, how many sequences of that many do, and the fewest that set off an
@@ -95,19 +95,65 @@ pub fn survey(board: Board, flag: Spot, nudges: Int) -> Survey {
   claim 0 <= result.to_win <= nudges + 1 and 0 <= result.to_endless <= nudges + 1
   claim every n in 0..=nudges { can_win(board, flag, n) == (n >= result.to_win) }
   claim result.ways == ways_to_win(board, flag, min(result.to_win, nudges))
-  claim every n in 0..=nudges { hides_endless_walk(board, flag, n) == (n >= result.to_endless) }
+  claim every n in 0..=nudges {
+    hides_endless_walk(board, flag, n) == (n >= result.to_endless)
+  }
 
   var found = Survey { to_win: nudges + 1, ways: 0, to_endless: nudges + 1 }
   if board.spring == flag { return Survey { ..found, to_win: 0, ways: 1 } }
   if nudges == 0 { return found }
-  for direction in Direction.all {
+  for tried, direction in Direction.all {
+    invariant 1 <= found.to_win <= nudges + 1 and 1 <= found.to_endless <= nudges + 1
+    invariant every n in 0..=nudges {
+      (n >= found.to_win) == (ways_among(board, flag, n, tried) > 0)
+    }
+
+    invariant found.ways == ways_among(board, flag, min(found.to_win, nudges), tried)
+    invariant every n in 0..=nudges {
+      (n >= found.to_endless) == is_endless_among(board, flag, n, tried)
+    }
+
     walk = nudged_walk(board, direction, flag) else continue
     rest = survey(walk.last(), flag, nudges - 1)
-    if rest.to_win + 1 < found.to_win { found = Survey { ..found, to_win: rest.to_win + 1, ways: 0 } }
+    if rest.to_win + 1 < found.to_win {
+      found = Survey { ..found, to_win: rest.to_win + 1, ways: 0 }
+    }
+
     if rest.to_win + 1 == found.to_win { found.ways += rest.ways }
     to_endless = if walk.ending == :endless { 1 } else { rest.to_endless + 1 }
     found.to_endless = min(found.to_endless, to_endless)
   }
 
+  prove every n in 0..=nudges { ways_among(board, flag, n, 4) == ways_to_win(board, flag, n) } by {
+    all_four_are_every_way(board, flag, n)
+  }
+
   found
+}
+
+// These two count only the sequences that begin with one of the first `tried` directions.
+spec fn ways_among(board: Board, flag: Spot, nudges: Int, tried: Int) -> Int {
+  claim result >= 0
+
+  if nudges <= 0 or tried <= 0 or tried > 4 { return 0 }
+  earlier = ways_among(board, flag, nudges, tried - 1)
+  end = after_nudge(board, Direction.all[tried - 1], flag) else return earlier
+  earlier + ways_to_win(end, flag, nudges - 1)
+}
+
+proof fn all_four_are_every_way(board: Board, flag: Spot, nudges: Int) {
+  require board.spring != flag
+  claim ways_among(board, flag, nudges, 4) == ways_to_win(board, flag, nudges)
+
+  prove ways_among(board, flag, nudges, 0) == 0
+  prove ways_among(board, flag, nudges, 1) >= 0
+  prove ways_among(board, flag, nudges, 2) >= ways_among(board, flag, nudges, 1)
+  prove ways_among(board, flag, nudges, 3) >= ways_among(board, flag, nudges, 2)
+}
+
+spec fn is_endless_among(board: Board, flag: Spot, nudges: Int, tried: Int) -> Bool {
+  if nudges <= 0 or tried <= 0 or tried > 4 { return false }
+  is_endless_among(board, flag, nudges, tried - 1)
+    or (nudged_walk(board, Direction.all[tried - 1], flag) is some(walk)
+      and (walk.ending == :endless or hides_endless_walk(walk.last(), flag, nudges - 1)))
 }
