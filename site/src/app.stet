@@ -11,12 +11,16 @@ import ./sharing { BrowserCopier, Copier }
 import ./sound
 import ./speaker { BrowserSpeaker, Speaker }
 import ./toy { Toy }
+import ./workshop
 
 with Speaker = BrowserSpeaker {}
 with Copier = BrowserCopier {}
 
 // Nothing plays a note without going through the switch for the sound.
 claim never uses Speaker.ring except [sound.ring]
+
+// The draft is only saved by an edit, by Undo or by "Edit a copy".
+claim never uses workshop.save except [workshop.use_tool, workshop.take_back, workshop.copy_puzzle]
 
 view Page() {
   <div class="page dark" on.keydown={commands.press(event)}>

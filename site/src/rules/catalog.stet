@@ -2,7 +2,7 @@
 // field, so a link to either can be shared.
 import time
 import ./campaign
-import ./code { code_of, read_code }
+import ./code { code_of, read_code, reads_back }
 import ./draft { Draft }
 import ./generator { generate }
 import ./puzzle { Puzzle }
@@ -32,6 +32,12 @@ spec fn can_be_won(stage: Stage) -> Bool {
   can_win(stage.puzzle.start, stage.puzzle.flag, stage.puzzle.nudges)
 }
 
+spec fn has_none_to_spare(stage: Stage) -> Bool {
+  every fewer in 0..stage.puzzle.nudges {
+    not can_win(stage.puzzle.start, stage.puzzle.flag, fewer)
+  }
+}
+
 // These seeds are negative, so that no wild field gives a daily one away.
 fn daily(date: time.Date) -> Stage? {
   claim if result is some(stage) { can_be_won(stage) }
@@ -57,16 +63,28 @@ fn handmade(draft: Draft) -> Stage? {
     identical(stage.puzzle.start, draft.board()) and stage.puzzle.flag == draft.flag
   }
 
-  claim if result is some(stage) {
-    can_be_won(stage) and every fewer in 0..stage.puzzle.nudges {
-      not can_win(stage.puzzle.start, stage.puzzle.flag, fewer)
-    }
-  }
+  claim if result is some(stage) { can_be_won(stage) and has_none_to_spare(stage) }
 
   verdict = try judge(draft)
   if not verdict.can_be_won() { return none }
   tip = "Somebody built this one in the workshop. It can be won, with no nudge to spare."
   Stage(:handmade, handmade_id(draft), "A Handmade Field", tip, verdict.puzzle)
+}
+
+// A shared link opens exactly the field that was built. Its nudges can win it, and no fewer can.
+pub proof fn link_opens_what_was_built(draft: Draft) {
+  claim if find(handmade_id(draft)) returns some(stage) {
+    stage.puzzle.start == draft.board()
+      and stage.puzzle.flag == draft.flag
+      and can_be_won(stage)
+      and has_none_to_spare(stage)
+  }
+
+  reads_back(draft)
+  prove handmade_id(draft).strip_prefix("handmade-") == code_of(draft)
+  if read_code(code_of(draft)) is some(again) {
+    prove identical(find(handmade_id(draft)), handmade(again))
+  }
 }
 
 // No link leads to this, since a draft is only in its builder's browser.
