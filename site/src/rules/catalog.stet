@@ -81,10 +81,6 @@ pub proof fn link_opens_what_was_built(draft: Draft) {
   }
 
   reads_back(draft)
-  prove handmade_id(draft).strip_prefix("handmade-") == code_of(draft)
-  if read_code(code_of(draft)) is some(again) {
-    prove identical(find(handmade_id(draft)), handmade(again))
-  }
 }
 
 // No link leads to this, since a draft is only in its builder's browser.

@@ -113,8 +113,6 @@ pub proof fn equal_drafts_share_a_code(a: Draft, b: Draft) {
   claim code_of(a) == code_of(b)
 
   prove every place in 0..62 { digit_at(a, place) == digit_at(b, place) }
-  prove digits_of(a) == digits_of(b)
-  prove every place in 0..63 { code_of(a)[place] == code_of(b)[place] }
 }
 
 // A code opens exactly the draft that it was made from.
@@ -146,11 +144,8 @@ pub proof fn one_change_is_refused(draft: Draft, changed: Str, place: Int) {
   claim read_code(changed) is none
 
   if read_code(changed) is some(other) {
-    prove every i in 0..62 { (digit_at(other, i) != digit_at(draft, i)) == (i == place) }
     if place < 62 {
       prove digits_of(other) == digits_of(draft).with_item_at(place, digit_at(other, place))
-      prove digits_of(other).sum()
-        == digits_of(draft).sum() + digit_at(other, place) - digit_at(draft, place)
     } else {
       prove digits_of(other) == digits_of(draft)
     }

@@ -144,11 +144,6 @@ spec fn ways_among(board: Board, flag: Spot, nudges: Int, tried: Int) -> Int {
 proof fn all_four_are_every_way(board: Board, flag: Spot, nudges: Int) {
   require board.spring != flag
   claim ways_among(board, flag, nudges, 4) == ways_to_win(board, flag, nudges)
-
-  prove ways_among(board, flag, nudges, 0) == 0
-  prove ways_among(board, flag, nudges, 1) >= 0
-  prove ways_among(board, flag, nudges, 2) >= ways_among(board, flag, nudges, 1)
-  prove ways_among(board, flag, nudges, 3) >= ways_among(board, flag, nudges, 2)
 }
 
 spec fn is_endless_among(board: Board, flag: Spot, nudges: Int, tried: Int) -> Bool {
