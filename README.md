@@ -2,7 +2,7 @@
 
 A puzzle toy on a 2D canvas. Nudge a coiled spring, and it walks end over end down a field of linked pistons, which it reshapes as it goes. With only a few nudges, it has to reach a flag that began above it.
 
-There are eighteen puzzles, five of which hide an endless walk. There's also a daily field, and as many wild ones as you like, each with a link to share.
+There are eighteen puzzles, five of which hide an endless walk. There's also a daily field, and as many wild ones as you like, each with a link to share. In the workshop, you can build a field of your own, learn whether it works, and send it to a friend.
 
 Nudge with the arrow keys or the buttons, or click a step next to the spring. Point at a piston, or tap it, to see its partner. Z undoes, H gives a hint, and ? lists the other keys. Progress is kept in the browser.
 
@@ -28,8 +28,8 @@ Rules 3 and 4 aren't in SPEC.md. If a landing could only ever lower the spring, 
 
 - A tap on a step that the spring can reach nudges at once. Undo is free.
 - The spring may cover part of the arrow under it, and a nudge button part of the flag.
-- A reload starts the puzzle over, since a game is only a few nudges. Only medals and the sound's switch are kept.
-- A medal is earned and saved at the nudge whose walk ends at the flag, or as endless, in any puzzle. It's kept whatever happens during that walk.
+- A reload starts the puzzle over, since a game is only a few nudges. Only medals, the workshop's draft and the sound's switch are kept.
+- A medal is earned and saved at the nudge whose walk ends at the flag, or as endless, in any puzzle but a trial of the draft. It's kept whatever happens during that walk.
 - While a walk is being shown, its puzzle's medals look as they did before the nudge, beside the title and in the list of puzzles and its count. The celebration comes at the walk's end, and not at all for a walk that was left.
 - An endless walk is reported by its lap, which is the count of steps between the two identical boards. The total after a win counts every step taken.
 - An address with no puzzle in it, or an empty one, opens the first puzzle that's left. So reloading that address after a winning nudge opens the next one.
@@ -47,6 +47,16 @@ Rules 3 and 4 aren't in SPEC.md. If a landing could only ever lower the spring, 
 - "Share" gives a link to a draft that can be won. It holds the whole field, in at most 100 letters, digits and hyphens, and the same field always gives the same link. It opens as "A Handmade Field", with its allowance and medals of its own.
 - A link that's cut short, has one character changed, or holds a field that couldn't have been shared, is a bad link.
 
+The ticket left these open.
+
+- You choose a spot, by a click, a tap or the arrow keys, and then a tool. Add makes a stone at 3, and a height that's pressed on a gap makes a stone at that height.
+- An edit that would change nothing, such as a copy of the field that's already the draft, leaves nothing to undo.
+- Two tabs show the same draft. An edit in one is a step in the other's Undo too. A trial keeps the field that it began with.
+- The workshop is at `?workshop`, and a trial at `?workshop=try`, which opens the workshop if the draft can't be tried. W goes to the workshop from any puzzle.
+- A trial has "Back to the workshop" in place of "Edit a copy" and "Next puzzle". After a handmade field, the next puzzle is a wild one.
+- A shared link stays on show until the draft changes or the workshop is left. It's shown even if the browser won't copy it.
+- A saved draft that can't be read gives way to the first one.
+
 ## What's proved
 
 These hold for every field, in calls that return.
@@ -62,6 +72,14 @@ These hold for every field, in calls that return.
 - A hint's nudge can still win, and it undoes no more nudges than it has to. There's a hint unless the game is won or never could be. Putting it into words is only tested.
 - A puzzle is marked as hiding an endless walk exactly when its nudges can set one off. Showing the ∞ is only tested.
 
+These hold for every draft.
+
+- It fits in 5 rows and 6 columns, its pistons make pairs that add up to 7, and its spring and flag are on two different steps.
+- Each edit is refused exactly when the workshop's rules say, and otherwise changes what they say and nothing else. Which reason is given, and which edit a button or a key makes, is only tested.
+- The verdict has the right allowance, the right count of ways, and an endless walk exactly when the allowance can set one off. Putting it into words is only tested.
+- Its code reads back as the same draft, and equal drafts have the same code. A code with one character changed is refused. Its link has at most 100 letters, digits and hyphens after `?puzzle=`.
+- If its link opens, that's exactly the field that was built, and it can be won with its nudges and not with fewer. The field that's read from a link is opened just when its flag is higher than its spring and 7 nudges can win it. That the workshop's own verdict agrees is only tested, since a link's field has its steps in another order.
+
 The small helpers that these claims are worded with, such as `Board.facing`, `Game.board` and `Walk.last`, have claims of their own.
 
 These are proved of the functions that change the game in play.stet, on Stet's experimental model of a page.
@@ -69,7 +87,9 @@ These are proved of the functions that change the game in play.stet, on Stet's e
 - A nudge that the rules allow is spent, and its own walk begins to play. That it plays to the end is only tested. Any other nudge changes nothing in the game, and nor does one that comes during a walk.
 - Undo, Start over and opening a puzzle do just that, and stop any walk or celebration. A hint, Skip and the passing of time never change the game.
 - When a walk is finished or skipped, a celebration begins if it ended at the flag or as endless, and not otherwise.
-- No handler can give a medal that the game hasn't earned, or give it to another puzzle. That an earned one is given and saved is only tested.
+- No handler can give a medal that the game hasn't earned, or give it to another puzzle or to a trial. That an earned one is given and saved is only tested.
+
+The compiler also checks that the draft is saved only by a tool, Undo or "Edit a copy". That playing uses none of those is only tested.
 
 Those proofs stop at the page's state. The code that leads from a key, a click or a frame to those functions is only tested, including `nudge`, `finish_walk` and `advance_walk`, which add the sound and the saving. So is all that's drawn or said.
 
@@ -83,13 +103,19 @@ The generator runs the solver on every field that it grows, and hands out only o
 - What each tip says of its puzzle, for every way to win it.
 - What links open: 500 wild fields, every daily field of 2027 and 2028, and the ids of the eighteen puzzles. Three links are also opened in Chromium, to see that the page grows the same fields.
 - That a damaged link opens the puzzle that it still names, or says that it couldn't, for written, wild and daily links that are damaged at random.
-- What the canvas shows. Tests record whole frames, and look at what's on top: each step's number, color and arrow, the spring and its number, the flag and the nudge buttons. They do that along every puzzle's solution, on wild fields, and for a low step among the tallest ones. They let the spring hide the arrow that it stands on, and a nudge button cover part of the flag. A few frames are read for the lit pair, the pipes, a step in motion and the celebrations.
+- That a handmade link is bad after every cut and every change of one character, in its first word too, for one link. One link and two codes are pinned.
+- The verdict against playing out every game, for puzzles that are edited at random, and wherever the eighteen puzzles' flags are put.
+- The workshop's tools, each by mouse, by touch and by keys, and its Undo, saving, trials and sharing, with two tabs as well.
+- What the workshop's canvas shows, and that each spot can be picked, even a gap among the tallest steps.
+- What the canvas shows in play. Tests record whole frames, and look at what's on top: each step's number, color and arrow, the spring and its number, the flag and the nudge buttons. They do that along every puzzle's solution, on wild fields, and for a low step among the tallest ones. They let the spring hide the arrow that it stands on, and a nudge button cover part of the flag. A few frames are read for the lit pair, the pipes, a step in motion and the celebrations.
 - That pointing picks the step that's seen there, with the spring or the flag on it, all over a frame of each puzzle. A nudge button also takes a press that's just beside it.
 - That a real canvas shows those frames, by some of its pixels in Chromium. Its digits are compared with each other, and their shapes were only checked by eye.
 - The animation, in which each pair adds up to 7 in every frame.
-- That the game is of the open puzzle, that the walk on show is its latest, and that every medal which it has earned is already saved. That's checked after each event of every page test.
+- That the game is of the open puzzle, that the walk on show is its latest, and that every medal which it has earned is already saved, unless it's a trial. That's checked after each event of every page test.
 - That a new medal is hidden during its walk, and kept after each way of leaving it, in a written, a wild and a daily puzzle.
 - The page's words, keys, clicks, taps, links, saved progress and fit on a phone, and reading fields from their notation.
+
+A verdict usually takes about 10 ms. A search for the slowest drafts found some that take about 100 ms, in Chromium on a desktop processor. Those times were measured by hand.
 
 The moment of each sound is tested, as are one walk's notes, that a walk which was left isn't cheered, and that no note begins while the sound is off. Those tests stop at the port in speaker.stet, and nobody has listened to the real thing.
 
@@ -97,11 +123,12 @@ The moment of each sound is tested, as are one walk's notes, that a walk which w
 
 | In site/src | What it has |
 |-|-|
-| rules/ | The field, the walk, the game, the solver and the puzzles, with their claims. It has no vars or views |
+| rules/ | The field, the walk, the game, the solver, the puzzles, and the draft with its verdict and its code, with their claims. It has no vars or views |
 | scene/ | The camera, the animation and the drawing, which goes through the port in canvas.stet so that tests can record it |
 | play.stet, journey.stet, progress.stet | The game in progress, which puzzle is open, and what's saved |
+| workshop.stet, sharing.stet, bench.stet | The draft and its Undo, its link, and the workshop's screen |
 | app.stet and the rest | The views, the words, the keys and the sound |
 
-Progress is saved under each puzzle's title, and a generated field depends on every detail of rules/generator.stet. So renaming a puzzle loses its medals, and changing the generator changes what old links open. rules/catalog.tests fails on either.
+Progress is saved under each puzzle's title, and a generated field depends on every detail of rules/generator.stet. So renaming a puzzle loses its medals, and changing the generator changes what old links open. rules/catalog.tests fails on either. A saved draft and a handmade link both depend on rules/code.stet, and so on the order of the colors and the directions, which rules/code.tests pins.
 
-The page uses Stet's look, icons, dialogs, tooltips and shortcuts. It leaves out extra/undo, since a game is already a list of its walks, and toasts, since the messages belong beside the nudges, where they stay until the next move.
+The page uses Stet's look, icons, dialogs, tooltips and shortcuts, and extra/undo for the draft. It leaves that out of play, since a game is already a list of its walks. It leaves out toasts, since the messages belong beside the nudges or the tools, where they stay until the next move.
