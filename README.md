@@ -38,6 +38,7 @@ Rules 3 and 4 aren't in SPEC.md. If a landing could only ever lower the spring, 
 ## The workshop
 
 - There's one draft, on 5 rows and 6 columns, and it's kept in the browser. The first is a copy of One Good Push. Only an edit, Undo or "Edit a copy" changes it, and playing never does.
+- You choose a spot, by a click, a tap or the arrow keys, and then a tool. Add makes a stone at 3, and a height that's pressed on a gap makes a stone at that height.
 - A stone can be added, and a step removed, given a height from 1 to 6, or given an arrow. Nothing rebounds here, and a piston's partner moves with it.
 - Linking two stones makes them pistons of the first free color. The first keeps its height, and the second becomes 7 minus that. A ninth pair is refused. Unlinking, or removing one of a pair, leaves stones with their heights and arrows.
 - The spring and the flag stand on two different steps, which can't be removed. A refused edit says why, and changes nothing.
@@ -46,10 +47,6 @@ Rules 3 and 4 aren't in SPEC.md. If a landing could only ever lower the spring, 
 - "Try it" plays a draft whose flag is higher than its spring, with its allowance, for no medals.
 - "Share" gives a link to a draft that can be won. It holds the whole field, in at most 100 letters, digits and hyphens, and the same field always gives the same link. It opens as "A Handmade Field", with its allowance and medals of its own.
 - A link that's cut short, has one character changed, or holds a field that couldn't have been shared, is a bad link.
-
-The ticket left these open.
-
-- You choose a spot, by a click, a tap or the arrow keys, and then a tool. Add makes a stone at 3, and a height that's pressed on a gap makes a stone at that height.
 - An edit that would change nothing, such as a copy of the field that's already the draft, leaves nothing to undo.
 - Two tabs show the same draft. An edit in one is a step in the other's Undo too. A trial keeps the field that it began with.
 - The workshop is at `?workshop`, and a trial at `?workshop=try`, which opens the workshop if the draft can't be tried. W goes to the workshop from any puzzle.
