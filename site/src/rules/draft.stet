@@ -1,5 +1,5 @@
 // A field that's being built in the workshop, and the edits that can be made to it.
-import ./field { Color, Field, Height, Step, is_in_a_pair, pair_total }
+import ./field { Color, Field, Height, Step, is_in_a_pair, lowest, pair_total }
 import ./grid { Direction, Spot }
 import ./puzzle { Puzzle }
 import ./walk { Board }
@@ -71,6 +71,9 @@ pub type Refusal =
   | already_linked
   | not_linked
   | no_free_color
+  | at_bottom
+  | at_edge
+  | pair_in_flight
 
 // Each edit returns a new draft, so one that's refused can't have changed anything.
 pub fn Draft.with_stone(self, spot: Spot, height: Height) -> Draft {
@@ -120,6 +123,42 @@ pub fn Draft.with_height(self, spot: Spot, level: Int) -> Draft {
   steps[spot].height = height
   if @field.partner_of(spot) is some(other) { steps[other].height = pair_total - height }
   Draft { ..copy self, field: paired(steps) }
+}
+
+// A straight flight down from `first`, the way that it points or else to the right.
+pub fn Draft.with_stairs(self, first: Spot) -> Draft {
+  top = @step_at(first) else fail Refusal.no_step
+  if top.height == lowest { fail Refusal.at_bottom }
+  direction = top.arrow else :right
+  if not is_on_grid(first.toward(direction)) { fail Refusal.at_edge }
+
+  flight = flight_from(first, top.height, direction)
+  var steps = @field.steps
+  for spot, height in flight {
+    steps[spot] = Step { ..(@step_at(spot) else Step { height }), height }
+    partner = @field.partner_of(spot) else continue
+
+    // A partner that's in the flight too has no other height to go to.
+    if flight.get(partner) is some(needed) and height + needed != pair_total {
+      fail Refusal.pair_in_flight
+    }
+
+    steps[partner].height = pair_total - height
+  }
+
+  Draft { ..copy self, field: paired(steps) }
+}
+
+// The spots of a flight, with the height that each one gets.
+fn flight_from(first: Spot, top: Height, direction: Direction) -> Map<Spot, Height> {
+  var flight = Map<Spot, Height>(), spot = first
+  for height in reverse lowest..=top {
+    if not is_on_grid(spot) { break }
+    flight[spot] = height
+    spot = spot.toward(direction)
+  }
+
+  flight
 }
 
 pub fn Draft.with_arrow(self, spot: Spot, arrow: Direction?) -> Draft {

@@ -44,6 +44,7 @@ pub type Edit =
   | unlink(u8)
   | spring(u8)
   | flag(u8)
+  | stairs(u8)
 
 // One of the puzzles, after whichever of these edits aren't refused.
 pub data Tinkering { puzzle: u8, edits: List<Edit> }
@@ -68,6 +69,7 @@ fn edited(draft: Draft, change: Edit) -> Draft {
     :unlink(i) => draft.unlinked(spots[i % 30])
     :spring(i) => draft.with_spring(spots[i % 30])
     :flag(i) => draft.with_flag(spots[i % 30])
+    :stairs(i) => draft.with_stairs(spots[i % 30])
   }
 }
 
