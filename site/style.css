@@ -310,7 +310,9 @@ main {
 .toolbox .labeled button {
   flex-direction: column;
   gap: 2px;
+  min-width: max-content;
   height: 52px;
+  padding: 0 2px;
   font-size: 0.75rem;
 }
 

@@ -140,6 +140,7 @@ view Tools() {
   <div class="labeled">
     <ToolButton tool={:add_stone} icon={icons.circle_plus} label="Add"/>
     <ToolButton tool={:remove} icon={icons.trash_2} label="Remove"/>
+    <ToolButton tool={:stairs} icon={icons.chart_no_axes_column_decreasing} label="Stairs"/>
     <ToolButton
       tool={:link}
       icon={icons.link}

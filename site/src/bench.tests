@@ -139,6 +139,23 @@ test "a handmade field has its far stone and its own two medals" {
   expect tab.count(css(".medal")) == 2 and tab.count(css(".earned")) == 0
 }
 
+test "a field with stairs is shared, and won by walking down them" {
+  me = builder_at("/?workshop")
+  me.use_at(3, 2, "Height 5")
+  me.press("Point down")
+  me.press("Stairs")
+  expect me.shows("{first_draft}\n. 5v\n. 4\n. 3")
+  me.use_at(5, 2, "Flag")
+  me.use_at(2, 2, "Point down")
+  expect me.verdict() == "Can be won in 1 nudge, in 1 way."
+
+  friend = builder_at(share(me), browser: "friend")
+  expect friend.shows(". 6r 2b 4g 6y .\n2S 1rv 5b 3g 1y 5\n. 5v\n. 4\n. 3F")
+  play_out(friend.tab, ">")
+  expect headline(friend.tab) == "You reached the flag!"
+  expect status(friend.tab).starts_with("It took 4 steps")
+}
+
 test "a link stays on show until the draft changes" {
   me = builder_at("/?workshop")
   first = share(me)

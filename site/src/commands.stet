@@ -49,6 +49,7 @@ pub const workshop_commands: List<Command<Action>> = [
   Command { id: :use_tool(:remove), label: "Remove a step", keys: "x" },
   Command { id: :use_tool(:raise), label: "Raise", keys: "plus" },
   Command { id: :use_tool(:lower), label: "Lower", keys: "-" },
+  Command { id: :use_tool(:stairs), label: "Lay stairs", keys: "d" },
   Command { id: :use_tool(:arrow(:up)), label: "Point up", keys: "shift+up" },
   Command { id: :use_tool(:arrow(:down)), label: "Point down", keys: "shift+down" },
   Command { id: :use_tool(:arrow(:left)), label: "Point left", keys: "shift+left" },

@@ -59,6 +59,9 @@ view WorkshopHelp() {
         "Add puts a stone in a gap, and Remove takes a step away. The buttons and keys 1 to 6 set a height, or add a stone at that height. A piston's partner moves with it, and nothing rebounds."
       </Rule>
       <Rule name="Arrows.">"Point a step any way, or give it no arrow."</Rule>
+      <Rule name="Stairs">
+        "run from the chosen step, the way it points, or to the right if it has no arrow. Each spot is set one level lower, until height 1 or the edge, and gaps become stones. They can cross both pistons of a pair only where those would add up to 7."
+      </Rule>
       <Rule name="Pistons.">
         "Press Link on one stone, and then click or tap another, or move there and press Link again. The second becomes 7 minus the first. There are colors for eight pairs. Unlinking a pair, or removing one of it, leaves stones."
       </Rule>

@@ -41,6 +41,7 @@ pub type Tool =
   | height(Height)
   | lower
   | raise
+  | stairs
   | arrow(Direction?)
   | link
   | unlink
@@ -63,6 +64,7 @@ fn apply(tool: Tool, first: Spot?) {
     :height(height) => @draft.with_height(@cursor, height)
     :lower => @draft.with_height(@cursor, (step else fail Refusal.no_step).height - 1)
     :raise => @draft.with_height(@cursor, (step else fail Refusal.no_step).height + 1)
+    :stairs => @draft.with_stairs(@cursor)
     :arrow(arrow) => @draft.with_arrow(@cursor, arrow)
     :link => @draft.linked(first else return begin_link(), @cursor)
     :unlink => @draft.unlinked(@cursor)

@@ -27,6 +27,7 @@ table key_for(label: Str) -> Str {
   "Height 6"             => "6"
   "Lower"                => "-"
   "Raise"                => "+"
+  "Stairs"               => "d"
   "Point up"             => "shift+up"
   "Point right"          => "shift+right"
   "Point down"           => "shift+down"
@@ -223,6 +224,95 @@ test "every other tool works too, however it's pressed" {
   }
 }
 
+test "a flight of stairs is one edit, which is judged, undone and saved" {
+  set_time_limit(2m)
+  me = builder_at("/?workshop", hand: each(Hand.all))
+  me.use_at(4, 1, "Height 6")
+  me.press("Stairs")
+  expect me.shows("{first_draft}\n.\n6 5 4 3 2 1")
+  expect status(me.tab) == "In row 4, column 1, stone at 6."
+  expect me.verdict() == "Can be won in 1 nudge, in 1 way."
+  me.press("Undo")
+  expect me.shows("{first_draft}\n.\n6")
+  me.press("Stairs")
+  me.tab.reload()
+  expect me.shows("{first_draft}\n.\n6 5 4 3 2 1")
+}
+
+test "stairs end at 1 or at the edge, and those already in place leave nothing to undo" {
+  me = builder_at("/?workshop")
+  me.use_at(5, 2, "Height 3")
+  me.press("Stairs")
+  expect me.shows("{first_draft}\n.\n.\n. 3 2 1 .")
+  me.use_at(3, 5, "Height 6")
+  me.press("Stairs")
+  expect me.shows("{first_draft}\n. . . . 6 5\n.\n. 3 2 1")
+  me.press("Stairs")
+  me.press("Undo")
+  expect me.shows("{first_draft}\n. . . . 6 .\n.\n. 3 2 1")
+}
+
+test "stairs move the partners of their pistons, and one Undo moves them all back" {
+  me = builder_at("/?workshop")
+  me.use_at(2, 3, "Stairs")
+  expect me.shows(". 6r 2b 3g 4y .\n2S 1r 5b 4g 3y 2F")
+  expect me.verdict() == "The flag has to begin higher than the spring."
+  me.press("Undo")
+  expect me.shows(first_draft) and me.tab.is_disabled("Undo")
+}
+
+test "stairs follow the first step's arrow, and pass under the spring" {
+  me = builder_at("/?workshop")
+  me.use_at(5, 1, "Height 6")
+  me.press("Point up")
+  me.press("Stairs")
+  expect me.shows("2 6r 2b 4g 6y .\n3S 1r 5b 3g 1y 5F\n4\n5\n6^")
+  expect me.verdict() == "The flag can't be reached in 7 nudges."
+}
+
+test "stairs in a copy of The Last Stair run straight past an arrow, and stop at 1" {
+  me = builder_at("/?puzzle=the-last-stair")
+  me.press("Edit a copy")
+  me.use_at(5, 5, "Stairs")
+  expect me.shows("3p 4F 2 3 2\n4 5 5c 5y 1\n3o 6b 2r 2y 6m\n1b 6g 5r 1m 5v\n4o> 1g 2c^ 3S 4p<")
+}
+
+test "stairs that are refused say why, and leave nothing to undo" {
+  set_time_limit(2m)
+  me = builder_at("/?workshop", hand: each(Hand.all))
+  for (row, column, reason) in [
+    (1, 1, "That spot is a gap. Add a stone there first."),
+    (2, 2, "That step is at 1, so stairs can't go down from it."),
+    (2, 6, "The next spot is over the edge, so there's no room for stairs."),
+  ] {
+    me.use_at(row, column, "Stairs")
+    expect status(me.tab) == reason and me.shows(first_draft) and me.tab.is_disabled("Undo")
+  }
+}
+
+test "stairs across a pair are refused whole, until it's unlinked or would add up to 7" {
+  me = builder_at("/?workshop")
+  me.use_at(1, 2, "Point down")
+  me.press("Stairs")
+  expect status(me.tab) == "A pair on those stairs wouldn't add up to 7, so unlink it first."
+  expect me.shows(". 6rv 2b 4g 6y .\n2S 1r 5b 3g 1y 5F")
+  me.press("Height 4")
+  me.press("Stairs")
+  expect me.shows(". 4rv 2b 4g 6y .\n2S 3r 5b 3g 1y 5F\n. 2\n. 1")
+  for _ in 0..2 { me.press("Undo") }
+  me.press("Unlink")
+  me.press("Stairs")
+  expect me.shows(". 6v 2b 4g 6y .\n2S 5 5b 3g 1y 5F\n. 4\n. 3\n. 2")
+}
+
+test "a flight that's laid in one tab is one step in the other's Undo" {
+  (first, second) = (builder_at("/?workshop"), builder_at("/?workshop"))
+  first.use_at(2, 3, "Stairs")
+  expect second.shows(". 6r 2b 3g 4y .\n2S 1r 5b 4g 3y 2F")
+  second.press("Undo")
+  expect first.shows(first_draft) and second.tab.is_disabled("Undo")
+}
+
 test "the cursor says what's under it, follows a held key, and stops at the edge" {
   me = builder_at("/?workshop")
   expect status(me.tab) == "In row 2, column 1, stone at 2, with the spring."
@@ -301,6 +391,17 @@ test "the workshop fits on a phone without scrolling" {
   expect toy.height >= 300.0 and button.y + button.height <= 720.0
 }
 
+test "each tool's label fits in its button, on a small phone and on one held sideways" {
+  tab = builder_at("/?workshop", hand: :finger).tab
+  for (width, height) in [(375, 720), (320, 640), (740, 360)] {
+    tab.resize(width, height)
+    expect not tab.overflows_horizontally(css("html"))
+    for label in ["Add", "Remove", "Stairs", "Link", "Unlink", "Spring", "Flag"] {
+      expect not tab.overflows_horizontally(label)
+    }
+  }
+}
+
 test "a copy of The Last Stair has no color to spare, and Undo goes back to before the copy" {
   set_time_limit(2m)
   me = builder_at("/?puzzle=the-last-stair", hand: each(Hand.all))
@@ -363,7 +464,7 @@ test "Undo still goes back after a puzzle has been played, and a puzzle's keys e
   me.tab.press("p")
   me.tab.click(css(".tile", showing: "Hairpin"))
   play_out(me.tab, "^")
-  for key in ["z", "z", "6", "x", "a", "shift+up"] { me.tab.press(key) }
+  for key in ["z", "z", "6", "x", "a", "d", "shift+up"] { me.tab.press(key) }
   me.tab.back()
   expect me.shows(". 6r 2b 4g 6y .\n3S 1r 5b 3g 1y 5F")
   me.press("Undo")
@@ -390,8 +491,11 @@ test "How to play explains the edits and their keys, first of all in the worksho
     expect tab.has_text(role(:dialog), words)
   }
 
+  expect tab.has_text(role(:dialog), "Stairs run from the chosen step")
+  expect tab.has_text(role(:dialog), "Lay stairs")
   tab.press("x")
   tab.press("6")
+  tab.press("d")
   tab.press("escape")
   expect shows(tab, drawn(first_draft))
 }
