@@ -106,7 +106,7 @@ pub table explain_edit_refusal(refusal: Refusal) -> Str {
   :already_linked => "That's already a piston, and only stones can be linked."
   :not_linked     => "That's a stone, so it has no link."
   :no_free_color  => "All eight colors are in use, so unlink a pair first."
-  :at_bottom => "That step is at 1, so stairs can't go down from it."
-  :at_edge => "The next spot is over the edge, so there's no room for stairs."
+  :at_bottom      => "That step is at 1, so stairs can't go down from it."
+  :at_edge        => "The next spot is over the edge, so there's no room for stairs."
   :pair_in_flight => "A pair on those stairs wouldn't add up to 7, so unlink it first."
 }
