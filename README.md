@@ -80,6 +80,7 @@ These hold for every draft.
 
 - It fits in 5 rows and 6 columns, its pistons make pairs that add up to 7, and its spring and flag are on two different steps.
 - Each edit is refused exactly when the workshop's rules say, and otherwise changes what they say and nothing else. Which reason is given, and which edit a button or a key makes, is only tested.
+- Once stairs are laid, their first step is as it was, and each of the others is exactly one level lower than the one before it, whichever pistons they cross. That one Undo takes back the whole flight is only tested.
 - The verdict has the right allowance, the right count of ways, and an endless walk exactly when the allowance can set one off. Putting it into words is only tested.
 - Its code reads back as the same draft, and equal drafts have the same code. A code with one character changed is refused. Its link has at most 100 letters, digits and hyphens after `?puzzle=`.
 - If its link opens, that's exactly the field that was built, and it can be won with its nudges and not with fewer. The field that's read from a link is opened just when its flag is higher than its spring and 7 nudges can win it. That the workshop's own verdict agrees is only tested, since a link's field has its steps in another order.
@@ -110,6 +111,7 @@ The generator runs the solver on every field that it grows, and hands out only o
 - That a handmade link is bad after every cut and every change of one character, in its first word too, for one link. One link and two codes are pinned.
 - The verdict against playing out every game, for puzzles that are edited at random, and wherever the eighteen puzzles' flags are put.
 - The workshop's tools, each by mouse, by touch and by keys, and its Undo, saving, trials and sharing, with two tabs as well.
+- That a flight of stairs is one edit, which is saved, judged and shared, and that stairs which are already in place leave nothing to undo.
 - What the workshop's canvas shows, and that each spot can be picked, even a gap among the tallest steps.
 - What the canvas shows in play. Tests record whole frames, and look at what's on top: each step's number, color and arrow, the spring and its number, the flag and the nudge buttons. They do that along every puzzle's solution, on wild fields, and for a low step among the tallest ones. They let the spring hide the arrow that it stands on, and a nudge button cover part of the flag. A few frames are read for the lit pair, the pipes, a step in motion and the celebrations.
 - That pointing picks the step that's seen there, with the spring or the flag on it, all over a frame of each puzzle. A nudge button also takes a press that's just beside it.
