@@ -63,40 +63,42 @@ Rules 3 and 4 aren't in SPEC.md. If a landing could only ever lower the spring, 
 
 ## What's proved
 
-These hold for every field, in calls that return.
+The proofs cover the rules, and a few changes to the page's state. The way from a key or a click to those is only tested, and so is all that's drawn, said, sounded or saved. The proofs say that an answer is right when one is given, and don't rule out a crash.
+
+### In every field
 
 - Every piston has just one partner, and their heights add up to 7.
 - A landing moves that piston and its partner as rules 2 and 3 say, and nothing else.
-- The spring takes a step exactly when the one ahead is one level lower. It never gains height except by a rebound.
-- Every walk is stopped: at the flag, at the first board that comes back, or where there's no step to take. It's called endless exactly when a board has come back, and equal boards lead to equal boards, so it really would have gone on for ever.
-- An endless walk's lap is the fewest steps after which its last board would come back. That the message gives this number is only tested, for every endless walk of the eighteen puzzles.
+- The spring can take a step exactly when the one ahead is one level lower. It never gains height except by a rebound.
+- Every walk is stopped: at the flag, at the first board that comes back, or where there's no step to take. It's called endless exactly when a board has come back, and such a walk really would have gone on for ever.
+- An endless walk's lap is the fewest steps after which its last board would come back.
 - Every puzzle's flag begins higher than its spring.
-- A game never uses more than its nudges, or spends one without moving. It offers and accepts exactly the nudges that the rules allow, and Undo takes back just the last one. It's won exactly when a walk has ended at the flag, and no nudge follows that.
+- A game never uses more than its nudges, or spends one without moving. It offers and accepts exactly the nudges that the rules allow, and Undo takes back just the last one.
+- A game is won exactly when a walk has ended at the flag, and no nudge follows that.
 - The solver finds a nudge that can still win whenever there is one, and never offers one that can't.
-- A hint's nudge can still win, and it undoes no more nudges than it has to. There's a hint unless the game is won or never could be. Putting it into words is only tested.
-- A puzzle is marked as hiding an endless walk exactly when its nudges can set one off. Showing the ∞ is only tested.
+- A hint's nudge can still win, and it undoes no more nudges than it has to. There's a hint unless the game is won or never could be.
+- A puzzle is marked as hiding an endless walk exactly when its nudges can set one off.
 
-These hold for every draft.
+### In every draft
 
-- It fits in 5 rows and 6 columns, its pistons make pairs that add up to 7, and its spring and flag are on two different steps.
-- Each edit is refused exactly when the workshop's rules say, and otherwise changes what they say and nothing else. Which reason is given, and which edit a button or a key makes, is only tested.
-- Once stairs are laid, their first step is as it was, and each of the others is exactly one level lower than the one before it, whichever pistons they cross. That one Undo takes back the whole flight is only tested.
-- The verdict has the right allowance, the right count of ways, and an endless walk exactly when the allowance can set one off. Putting it into words is only tested.
-- Its code reads back as the same draft, and equal drafts have the same code. A code with one character changed is refused. Its link has at most 100 letters, digits and hyphens after `?puzzle=`.
-- If its link opens, that's exactly the field that was built, and it can be won with its nudges and not with fewer. The field that's read from a link is opened just when its flag is higher than its spring and 7 nudges can win it. That the workshop's own verdict agrees is only tested, since a link's field has its steps in another order.
+- The draft fits in 5 rows and 6 columns, its pistons make pairs that add up to 7, and its spring and flag are on two different steps.
+- Each edit is refused exactly when the workshop's rules say, and otherwise changes what they say and nothing else. The reason that's given, and the workshop's Undo, are only tested.
+- Once stairs are laid, their first step is as it was, and each of the others is exactly one level lower than the one before it, whichever pistons they cross.
+- The verdict has the right allowance and the right count of ways. It reports an endless walk exactly when the allowance can set one off.
+- A draft is saved and shared as a short code, which reads back as the same draft. The same draft always has the same code, and a code with one character changed is refused.
+- A shared link has at most 100 letters, digits and hyphens after `?puzzle=`.
+- If a shared link opens, it's exactly the field that was built, and it can be won with its nudges and not with fewer. That it does open, with the allowance that the workshop gave, is only tested.
 
-The small helpers that these claims are worded with, such as `Board.facing`, `Game.board` and `Walk.last`, have claims of their own.
+### On the page
 
-These are proved of the functions that change the game in play.stet, on Stet's experimental model of a page.
+These rest on Stet's model of a page, which is experimental.
 
-- A nudge that the rules allow is spent, and its own walk begins to play. That it plays to the end is only tested. Any other nudge changes nothing in the game, and nor does one that comes during a walk.
-- Undo, Start over and opening a puzzle do just that, and stop any walk or celebration. A hint, Skip and the passing of time never change the game.
+- A nudge that the rules allow is spent, and its walk begins to play. That it plays to the end is only tested. Any other nudge changes nothing in the game, and nor does one that comes during a walk.
+- Undo takes back the last nudge. Start over and opening a puzzle begin a fresh game. Each of those stops any walk or celebration.
+- A hint, Skip and the passing of time never change the game.
 - When a walk is finished or skipped, a celebration begins if it ended at the flag or as endless, and not otherwise.
-- No handler can give a medal that the game hasn't earned, or give it to another puzzle or to a trial. That an earned one is given and saved is only tested.
-
-The compiler also checks that the draft is saved only by a tool, Undo or "Edit a copy". That playing uses none of those is only tested.
-
-Those proofs stop at the page's state. The code that leads from a key, a click or a frame to those functions is only tested, including `nudge`, `finish_walk` and `advance_walk`, which add the sound and the saving. So is all that's drawn or said.
+- The page asks to save a medal only when the game has earned it, only for the open puzzle, and never in a trial. That you end up with just the medals that you earned is only tested.
+- The page asks to save the draft only from a tool, Undo or "Edit a copy". That nothing else changes the draft, and that playing never does, is only tested.
 
 ## What's checked as it runs
 
@@ -109,6 +111,7 @@ The generator runs the solver on every field that it grows, and hands out only o
 - What links open: 500 wild fields, every daily field of 2027 and 2028, and the ids of the eighteen puzzles. Three links are also opened in Chromium, to see that the page grows the same fields.
 - That a damaged link opens the puzzle that it still names, or says that it couldn't, for written, wild and daily links that are damaged at random.
 - That a handmade link is bad after every cut and every change of one character, in its first word too, for one link. One link and two codes are pinned.
+- That the message for an endless walk gives its lap, for every one in the eighteen puzzles.
 - The verdict against playing out every game, for puzzles that are edited at random, and wherever the eighteen puzzles' flags are put.
 - The workshop's tools, each by mouse, by touch and by keys, and its Undo, saving, trials and sharing, with two tabs as well.
 - That a flight of stairs is one edit, which is saved, judged and shared, and that stairs which are already in place leave nothing to undo.
