@@ -1,5 +1,40 @@
 # Reviews
 
+## 2027-01-09, second review, at d5d3bc6
+
+This one looked where the review below didn't. It found two small bugs, both in the layout on a small phone, and none in the rules, the generator, the links or what's saved. The code hasn't changed since that review, so its bug and its questions still stand.
+
+### Bugs
+
+| Input | The right answer | What it did |
+|-|-|-|
+| 1. By touch at 360 by 640, open `?workshop` with nothing saved. Choose (2, 2), and press Spring and Point right. Then press − (Lower) twice, a second apart, 5 pixels below its middle | Both presses are refused, since the piston is at 1. README.md says that a refused edit changes nothing | The first is refused, and **the tools jump 21 pixels** as the message goes from three lines to one. The second lands on "Point up", so **the piston's arrow turns**, and that's saved |
+| 2. By touch at 375 by 667 or 360 by 640, press Puzzles | Close is at the top right, as it is at 390 wide and in How to play | Close is at the left, on a line of its own under the title. It still works |
+
+The first is like the bug below, but **it needs no Share**, so mending only that case would leave it. It was also seen at 375 by 553 and 320 by 568. The tools move 11 pixels at 1280 by 800, where no press went astray. Undo takes the edit back.
+
+### For the owner to decide
+
+Each of these was seen, and I count none as a bug.
+
+1. **On a phone, a dialog's Close lies right over "Edit a copy".** That makes the first question below more pressing, since a player needn't mean to copy anything. Build a draft, and open `?puzzle=hairpin` at 390 by 844. Open How to play, and tap Close twice, 0.7 seconds apart. The workshop opens, with Hairpin saved over the draft. Undo brings it back, but after Back and a reload it's gone for good. A quick double tap does no harm.
+2. **Undo during a half-made link takes back the edit before it.** Lay stairs from a 6 at (4, 1), press Link, think better of it, and press Undo. The link is given up, but the stairs go too, and there's no Redo. The only way out that How to play gives is Escape, which a phone doesn't have.
+3. **A trial's hint says more than is known.** It says "The flag can't be reached in this field.", where the verdict rightly adds "in 7 nudges". To see it, set `spring-draft` in the browser's storage to `"0032a000q26000j5h00081f00055o00006200017300037500054200061408rm"`, with the quotes, and press T and H in the workshop. Eight nudges would win that field: down, right, up, right, down, down, left, down.
+4. **A browser that's killed loses the last few seconds.** A flag and a flight of stairs were both lost when Chromium was killed a second later, and both kept after ten. README.md says that a medal is kept whatever happens during its walk.
+5. **The canvas is painted in every frame, even when nothing moves.** With reduced motion, The Last Stair at rest kept the page's thread busy 43% of the time. That was with no graphics card, and its cost to a phone's battery wasn't measured.
+
+### What was tried
+
+The first was run natively, in a scratch copy, and the rest on the built site, in Chromium.
+
+- All 100,000 fields that "A wild field" can pick. Each opens, takes 3 to 5 nudges, and is the same puzzle after it's copied and shared. Every daily field from 2027 to the end of 2099 opens too. None of the first 12,000 wild fields hides an endless walk.
+- 26 random handmade links against a separate model, one of them with an endless walk. The allowance, the board, the counts of steps and the saved medals all agreed, over 109 nudges, of which 22 were watched to the end.
+- 2,100 random keys, clicks, taps, resizes, reloads, Backs and Forwards. Nothing panicked, the screen matched the address, no flag was lost, and playing never changed the draft.
+- Keys after the focused button is disabled or removed, inside dialogs, with Ctrl, Alt or Meta, and with no pause across a change of screen. A win behind a dialog, and a tap outside one.
+- Storage that's denied or damaged, Share over plain HTTP and from other paths, and taps on a scrolled page and at odd pixel densities.
+- The real sound, after a key and after a tap. All of a winning walk's notes began, and the output was neither silent nor clipped. Still nobody has listened to it.
+- 260 changes of screen in a few seconds, which leaked no memory or painting. At that pace, which no player could reach, the address stopped following the screen.
+
 ## 2027-01-09, at c1c3cf1
 
 One small bug was found, in the workshop's screen. None was found in the rules, the verdict, the links or what's saved. A spot is (row, column), counted from 1.
