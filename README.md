@@ -13,10 +13,6 @@ Nudge with the arrow keys or the buttons, or click a step next to the spring. Po
 
 It's written in Stet, whose pages are experimental. It has only been tried in Chromium. Letter keys need a Latin layout, and the smallest phones scroll.
 
-## An open question
-
-What should Stairs do when the flight would cross both pistons of a pair? Unless it puts them at 6 and 1, 5 and 2, or 4 and 3, they can't both take their heights and still add up to 7. For now, such a flight is refused, and the workshop says to unlink the pair. It could instead stop short of the second piston, or unlink the pair itself, but the ticket says where stairs end and that a step keeps its color.
-
 ## The rules
 
 1. The spring only steps onto a step that's exactly one level lower than its own, and walks on for as long as there's one ahead. A nudge is no exception. One that can't be taken costs nothing.
@@ -47,7 +43,7 @@ Rules 3 and 4 aren't in SPEC.md. If a landing could only ever lower the spring, 
 - Linking two stones makes them pistons of the first free color. The first keeps its height, and the second becomes 7 minus that. A ninth pair is refused. Unlinking, or removing one of a pair, leaves stones with their heights and arrows.
 - Stairs lays a flight from the chosen step, which keeps its height and stays chosen. It runs the way that step points, or right if it has no arrow, and straight past any other arrow. Each spot is set one level lower than the one before, until height 1 or the edge.
 - In a flight, a gap becomes a stone with no arrow. A step keeps its arrow, its color, and the spring or the flag, and a piston's partner moves with it. The whole flight is one edit.
-- Stairs is refused on a gap, on a step at 1, and on a step whose next spot is over the edge. It's also refused if the flight has both pistons of a pair, at heights that wouldn't add up to 7.
+- Stairs is refused on a gap, on a step at 1, and on a step whose next spot is over the edge. A flight that would put a pair at heights that don't add up to 7 is refused whole.
 - The spring and the flag stand on two different steps, which can't be removed. A refused edit says why, and changes nothing.
 - Undo takes back each edit since the page was loaded, including "Edit a copy".
 - The verdict says that the flag isn't higher than the spring, or that 7 nudges can't reach it, or else the fewest nudges that win and how many sequences of that many do. The field's allowance is that fewest number, or 7. The verdict adds whether the allowance can set off an endless walk.
