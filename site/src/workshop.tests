@@ -56,6 +56,30 @@ pub fn Builder.press(self, label: Str) {
   }
 }
 
+// Presses twice or more in one place, a second apart, whatever has come to be there. The place is in
+// the middle of the button, or `below_top` pixels down it.
+pub fn Builder.press_in_place(self, label: Str, times: Int, below_top: F64? = none) {
+  button = @tab.bounding_box(label)
+  (x, y) = (button.x + button.width / 2.0, button.y + (below_top else button.height / 2.0))
+  for _ in 0..times {
+    front = if @tab.is_visible(role(:dialog)) { role(:dialog) } else { css("html") }
+    corner = @tab.bounding_box(front)
+    @press_point(front, x - corner.x, y - corner.y)
+    wait(1s)
+  }
+}
+
+pub fn Builder.press_point(self, target: Str, x: F64, y: F64) {
+  if @hand == :finger {
+    @tab.finger_down(target, x, y)
+    @tab.finger_up()
+  } else {
+    @tab.point_at(target, x, y)
+    @tab.pointer_down()
+    @tab.pointer_up()
+  }
+}
+
 pub fn Builder.go_to(self, row: Int, column: Int) {
   if @hand == :keys {
     [from_row, from_column, ..] = digits_in(@cursor_status()) else panic("it names no spot")
@@ -76,14 +100,7 @@ pub fn Builder.go_to(self, row: Int, column: Int) {
   size = @tab.bounding_box(css("canvas"))
   pixel = Camera.framing(all_spots(), size.width, size.height)
     .project(step.map(it => top_of(spot, F64(it.height))) else floor_at(spot))
-  if @hand == :finger {
-    @tab.finger_down(css("canvas"), pixel.x, pixel.y)
-    @tab.finger_up()
-  } else {
-    @tab.point_at(css("canvas"), pixel.x, pixel.y)
-    @tab.pointer_down()
-    @tab.pointer_up()
-  }
+  @press_point(css("canvas"), pixel.x, pixel.y)
 }
 
 // Any arrow key puts the cursor's place back on show.
