@@ -1,4 +1,5 @@
 import icons { Icon }
+import widgets/dialog
 import widgets/tooltips
 import ./bench { Bench }
 import ./commands
@@ -7,6 +8,9 @@ import ./journey
 import ./overlay
 import ./panel { Brief, Controls, Report }
 import ./picker { Picker }
+import ./rules/campaign
+import ./rules/draft { Draft }
+import ./rules/puzzle { Puzzle }
 import ./sharing { BrowserCopier, Copier }
 import ./sound
 import ./speaker { BrowserSpeaker, Speaker }
@@ -21,6 +25,15 @@ claim never uses Speaker.ring except [sound.ring]
 
 // The draft is only saved by an edit, by Undo or by "Edit a copy".
 claim never uses workshop.save except [workshop.use_tool, workshop.take_back, workshop.copy_puzzle]
+
+// A copy never takes the place of a draft that someone has built, unless they've just said yes.
+claim before workshop.copy_puzzle(puzzle) {
+  nothing_to_lose(workshop.draft, puzzle) or dialog.confirm returned true
+}
+
+spec fn nothing_to_lose(draft: Draft, puzzle: Puzzle) -> Bool {
+  draft == Draft.copy_of(campaign.stages[0].puzzle) or draft == Draft.copy_of(puzzle)
+}
 
 view Page() {
   <div class="page dark" on.keydown={commands.press(event)}>

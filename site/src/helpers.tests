@@ -11,6 +11,27 @@ pub fn open(address: Str) -> BrowserTab {
   tab
 }
 
+// The widths and heights of phones, upright and sideways, of tablets and of desktop windows. Some are
+// on either side of a size at which style.css changes the layout.
+pub const screens: List<(Int, Int)> = [
+  (320, 568),
+  (360, 640),
+  (375, 553),
+  (375, 667),
+  (390, 844),
+  (560, 320),
+  (568, 320),
+  (740, 360),
+  (844, 390),
+  (600, 481),
+  (760, 1024),
+  (768, 1024),
+  (1024, 639),
+  (1024, 640),
+  (1280, 800),
+  (1920, 1080),
+]
+
 pub fn status(tab: BrowserTab) -> Text { tab.texts(css(".report p")).join("") }
 
 pub fn headline(tab: BrowserTab) -> Text { tab.texts(css(".report h3")).join("") }

@@ -1,6 +1,7 @@
 // "Edit a copy", and the question that it asks.
 import test_tabs { css }
-import ./workshop { Builder, builder_at, first_draft }
+import ./helpers { screens }
+import ./workshop { Builder, Hand, builder_at, first_draft }
 
 with test_tabs
 
@@ -26,4 +27,18 @@ test "stray taps where How to play's Close was don't lose the draft" {
   me.tab.reload()
   me.tab.press("w")
   expect me.shows(stairs_draft)
+}
+
+test "pressing again in the place of Edit a copy keeps the draft, on a screen of any size" {
+  set_time_limit(3m)
+  me = builder_at("/?workshop", hand: each(Hand.mouse, :finger))
+  build_stairs(me)
+  saved = me.tab.stored(:local, "spring-draft")
+  open_puzzle(me, "Hairpin")
+  for (width, height) in screens {
+    me.tab.resize(width, height)
+    me.press_in_place("Edit a copy", 2)
+    expect (width, height, me.tab.stored(:local, "spring-draft")) == (width, height, saved)
+    me.tab.press("escape")
+  }
 }

@@ -56,8 +56,8 @@ pub fn Builder.press(self, label: Str) {
   }
 }
 
-// Presses twice or more in one place, a second apart, whatever has come to be there. The place is in
-// the middle of the button, or `below_top` pixels down it.
+// Presses twice or more in one place, a second apart, whatever has come to be there. The place is
+// in the middle of the button, or `below_top` pixels down it.
 pub fn Builder.press_in_place(self, label: Str, times: Int, below_top: F64? = none) {
   button = @tab.bounding_box(label)
   (x, y) = (button.x + button.width / 2.0, button.y + (below_top else button.height / 2.0))
