@@ -45,6 +45,8 @@ Rules 3 and 4 aren't in SPEC.md. If a landing could only ever lower the spring, 
 - In a flight, a gap becomes a stone with no arrow. A step keeps its arrow, its color, and the spring or the flag, and a piston's partner moves with it. The whole flight is one edit.
 - Stairs is refused on a gap, on a step at 1, and on a step whose next spot is over the edge. A flight that would put a pair at heights that don't add up to 7 is refused whole.
 - The spring and the flag stand on two different steps, which can't be removed. A refused edit says why, and changes nothing.
+- "Edit a copy" first asks "Replace your draft?", unless the draft is One Good Push or is already the open field. Only "Replace it" replaces the draft, and it's never where "Edit a copy" was.
+- "Keep my draft" has the focus. It and Escape leave the game as it was, and a walk goes on behind the question as it does behind any dialog. The browser's Back and Forward keep the draft too, and go where they always do.
 - Undo takes back each edit since the page was loaded, including "Edit a copy".
 - The verdict says that the flag isn't higher than the spring, or that 7 nudges can't reach it, or else the fewest nudges that win and how many sequences of that many do. The field's allowance is that fewest number, or 7. The verdict adds whether the allowance can set off an endless walk.
 - "Try it" plays a draft whose flag is higher than its spring, with its allowance, for no medals.

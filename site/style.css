@@ -24,12 +24,12 @@ body {
   background: radial-gradient(90% 90% at 64% 50%, #30306a, #181936 62%, #101126);
 }
 
-button:not(.primary, .ghost) {
+button:not(.primary, .danger, .ghost) {
   border-color: var(--edge);
   background: var(--glass);
 }
 
-button:not(.primary, :disabled):hover {
+button:not(.primary, .danger, :disabled):hover {
   background: var(--edge);
 }
 

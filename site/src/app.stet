@@ -50,6 +50,7 @@ view Page() {
     }
     if overlay.shown == :puzzles { <Picker on.close={overlay.close()}/> }
     if overlay.shown == :help { <Help on.close={overlay.close()}/> }
+    <dialog.ConfirmDialog/>
     <tooltips.Tooltips/>
   </div>
 }

@@ -50,7 +50,7 @@ view WorkshopHelp() {
   <div class="columns">
     <ul class="wide">
       <Rule name="Build a field of your own.">
-        "The workshop is in the list of puzzles, and Edit a copy starts it from the open one. Your draft is kept in this browser."
+        "The workshop is in the list of puzzles, and Edit a copy starts it from the open one. That asks before it replaces a draft that you've built. Your draft is kept in this browser."
       </Rule>
       <Rule name="Choose a spot, and then a tool.">
         "Click or tap the spot, or use the arrow keys. Then press a button, or its key."

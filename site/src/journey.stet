@@ -2,6 +2,7 @@
 // button work.
 import router
 import time
+import widgets/dialog
 import ./commentary
 import ./overlay
 import ./play
@@ -69,8 +70,21 @@ pub fn try_draft() {
   if workshop.verdict is not none { leave_for("?workshop=try") }
 }
 
-pub fn edit_a_copy() {
-  workshop.copy_puzzle(play.stage.puzzle)
+pub action edit_a_copy() {
+  skip if running
+
+  puzzle = play.stage.puzzle
+  if workshop.would_lose_work_to(puzzle) {
+    is_agreed = await dialog.confirm(
+      "Replace your draft?",
+      accept: "Replace it",
+      decline: "Keep my draft",
+      is_destructive: true,
+    )
+    if not is_agreed { return }
+  }
+
+  workshop.copy_puzzle(puzzle)
   go_to_workshop()
 }
 

@@ -1,6 +1,6 @@
 // "Edit a copy", and the question that it asks.
-import test_tabs { css }
-import ./helpers { screens }
+import test_tabs { css, role, wait }
+import ./helpers { headline, play_out, screens, status, title }
 import ./workshop { Builder, Hand, builder_at, first_draft }
 
 with test_tabs
@@ -37,8 +37,99 @@ test "pressing again in the place of Edit a copy keeps the draft, on a screen of
   open_puzzle(me, "Hairpin")
   for (width, height) in screens {
     me.tab.resize(width, height)
+    button = me.tab.bounding_box("Edit a copy")
     me.press_in_place("Edit a copy", 2)
+    expect not me.tab.bounding_box("Replace it").overlaps(button)
     expect (width, height, me.tab.stored(:local, "spring-draft")) == (width, height, saved)
     me.tab.press("escape")
   }
+}
+
+const hairpin = "5F 5 1b 4rv\n6b 6y 3r 3g\n2^ 3 4gS 1y<"
+
+fn is_asked(me: Builder) -> Bool { me.tab.is_visible(role(:dialog, "Replace your draft?")) }
+
+test "each way of saying no keeps the draft and the game, and Undo takes a yes back" {
+  set_time_limit(2m)
+  me = builder_at("/?workshop", hand: :mouse)
+  build_stairs(me)
+  open_puzzle(me, "Hairpin")
+  play_out(me.tab, "^")
+  expect headline(me.tab) == "1 nudge left"
+  expect me.tab.name_of(css("canvas")).starts_with("The spring is in row 1, column 3.")
+  (screen, saved) = (me.tab.screen(), me.tab.stored(:local, "spring-draft"))
+  for answer in ["Keep my draft", "escape", "enter"] {
+    me.press("Edit a copy")
+    expect is_asked(me) and me.tab.is_focused("Keep my draft")
+    if answer == "Keep my draft" { me.press(answer) } else { me.tab.press(answer) }
+    expect me.tab.screen() == screen and me.tab.stored(:local, "spring-draft") == saved
+  }
+
+  me.press("Edit a copy")
+  me.press("Replace it")
+  expect me.shows(hairpin) and me.verdict() == "Can be won in 2 nudges, in 1 way."
+  expect status(me.tab).starts_with("In row 3, column 3")
+  me.press("Undo")
+  expect me.shows(stairs_draft)
+}
+
+test "nothing is asked when the draft is the first one, or is already the open field" {
+  me = builder_at("/?puzzle=hairpin")
+  for _ in 0..2 {
+    me.press("Edit a copy")
+    expect not is_asked(me) and title(me.tab) == "Workshop" and me.shows(hairpin)
+    me.tab.back()
+  }
+
+  open_puzzle(me, "One Good Push")
+  me.press("Edit a copy")
+  expect is_asked(me)
+}
+
+test "a draft that has been built back into the first one counts as the first" {
+  me = builder_at("/?workshop")
+  me.use_at(1, 2, "Remove")
+  me.press("Height 6")
+  me.link((1, 2), (2, 2))
+  open_puzzle(me, "Hairpin")
+  me.press("Edit a copy")
+  expect me.shows(hairpin)
+}
+
+test "the game's keys do nothing behind the question, even after a press outside it" {
+  me = builder_at("/?workshop", hand: :mouse)
+  build_stairs(me)
+  open_puzzle(me, "Hairpin")
+  play_out(me.tab, "^")
+  screen = me.tab.screen()
+  me.press_in_place("Edit a copy", 2)
+  for key in ["z", "r", "right", "n", "w", "p"] { me.tab.press(key) }
+  expect is_asked(me)
+  me.tab.press("escape")
+  expect me.tab.screen() == screen
+}
+
+test "Back or a reload takes the question away, and keeps the draft" {
+  me = builder_at("/?workshop")
+  build_stairs(me)
+  open_puzzle(me, "Seesaw")
+  open_puzzle(me, "Hairpin")
+  me.press("Edit a copy")
+  expect is_asked(me)
+  if each(true, false) { me.tab.back() } else { me.tab.reload() }
+  expect not is_asked(me)
+  me.tab.press("w")
+  expect me.shows(stairs_draft)
+}
+
+test "another tab's draft is asked about too, and Undo has its edits from during the question" {
+  (me, other) = (builder_at("/?puzzle=hairpin"), builder_at("/?workshop"))
+  other.use_at(4, 1, "Height 6")
+  me.press("Edit a copy")
+  expect is_asked(me)
+  other.press("Stairs")
+  me.press("Replace it")
+  expect other.shows(hairpin)
+  me.press("Undo")
+  expect other.shows(stairs_draft)
 }

@@ -31,9 +31,9 @@ pub live can_undo = @history.can_undo()
 
 pub live status: Text = @remark else commentary.describe_cursor(@draft, @cursor, @linking)
 
-fn saved_draft() -> Draft {
-  read_code(@saved.value) else Draft.copy_of(campaign.stages[0].puzzle)
-}
+fn saved_draft() -> Draft { read_code(@saved.value) else starting_draft() }
+
+fn starting_draft() -> Draft { Draft.copy_of(campaign.stages[0].puzzle) }
 
 pub type Tool =
   | add_stone
@@ -78,6 +78,10 @@ fn apply(tool: Tool, first: Spot?) {
 fn begin_link() {
   @draft.require_stone(@cursor)
   @linking = @cursor
+}
+
+pub fn would_lose_work_to(puzzle: Puzzle) -> Bool {
+  @draft != starting_draft() and @draft != Draft.copy_of(puzzle)
 }
 
 pub fn copy_puzzle(puzzle: Puzzle) {
