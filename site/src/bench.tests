@@ -1,4 +1,4 @@
-// Trying a draft, and sharing it. workshop.tests has the building.
+// Trying a draft, sharing it, and keeping the tools still. workshop.tests has the building.
 import test_tabs { css, role }
 import ./helpers { headline, play_out, status, title }
 import ./rules/catalog { shared_id }
@@ -184,4 +184,29 @@ test "the link is still shown if the browser won't copy it" with Copier = Locked
 test "pressing things at random in the workshop breaks nothing" {
   set_time_limit(5m)
   builder_at("/?workshop").tab.run_random_steps(60)
+}
+
+test "a second press of Raise or Share lands on it too, as the link comes and goes" {
+  (hand, width, height) = each((Hand.mouse, 1280, 800), (Hand.finger, 375, 667))
+  me = builder_at("/?workshop", hand: hand)
+  me.tab.resize(width, height)
+  me.use_at(4, 1, "Height 2")
+  me.press("Point right")
+  me.press("Share")
+  me.press_in_place("Raise", 2)
+  expect me.shows("{first_draft}\n.\n4>")
+  me.press_in_place("Share", 2, below_top: 8.0)
+  expect me.tab.is_visible("Link to share") and me.shows("{first_draft}\n.\n4>")
+}
+
+test "a second tap on Lower is refused too, when a long message has given way to a short one" {
+  me = builder_at("/?workshop", hand: :finger)
+  me.tab.resize(360, 640)
+  buttons = me.tab.bounding_boxes(css("button"))
+  me.use_at(2, 2, "Spring")
+  me.press("Point right")
+  me.press_in_place("Lower", 2, below_top: me.tab.bounding_box("Lower").height / 2.0 + 5.0)
+  expect status(me.tab) == "Heights run from 1 to 6."
+  expect me.shows(". 6r 2b 4g 6y .\n2 1r>S 5b 3g 1y 5F")
+  expect me.tab.bounding_boxes(css("button")) == buttons
 }
