@@ -1,7 +1,10 @@
 // Trying a draft, sharing it, and keeping the tools still. workshop.tests has the building.
-import test_tabs { css, role }
-import ./helpers { headline, play_out, status, title }
+import test_tabs { BoundingBox, BrowserTab, css, role }
+import ./commands { workshop_commands }
+import ./helpers { headline, play_out, screens, status, title }
 import ./rules/catalog { shared_id }
+import ./rules/code { code_of }
+import ./rules/draft { drawn }
 import ./sharing { Copier }
 import ./workshop { Builder, Hand, builder_at, first_draft }
 
@@ -209,4 +212,63 @@ test "a second tap on Lower is refused too, when a long message has given way to
   expect status(me.tab) == "Heights run from 1 to 6."
   expect me.shows(". 6r 2b 4g 6y .\n2 1r>S 5b 3g 1y 5F")
   expect me.tab.bounding_boxes(css("button")) == buttons
+}
+
+// Each is as tall as its words, so if none of them overlap, all the words can be read.
+const parts = "h1, .brief h2, .verdict, canvas, .report p, .shared:has(input), .toolbox"
+
+fn expect_in_place(tab: BrowserTab, buttons: [BoundingBox]) {
+  expect tab.bounding_boxes(css("button")) == buttons
+  boxes = tab.bounding_boxes(css(parts))
+  for index, box in boxes {
+    expect boxes[..index].filter(other => other.overlaps(box)).is_empty()
+  }
+
+  expect not tab.overflows_horizontally(css("html, .verdict, .report p, .shared"))
+}
+
+// Its verdict is one of the longest, and so is the message for the spring's step.
+const wordy_draft = "5F 1y 2m>S 1\n4o> 2r 1gv 5\n6g^ 3o 5r< 6y\n5m"
+
+test "the longest and the shortest words move no button, on any screen, scrolled or not"
+    with Copier = LockedClipboard {} {
+  set_time_limit(3m)
+  (width, height) = screens[each(0..screens.size)]
+  me = builder_at("/?workshop", hand: :finger)
+  tab = me.tab
+  tab.store(:local, "spring-draft", "\"{code_of(drawn(wordy_draft))}\"")
+  tab.reload()
+  tab.resize(width, height)
+  expect status(tab).contains("magenta piston at 2 that points right, with the spring. Its partner")
+  expect me.verdict().ends_with("It hides an endless walk.")
+  for scroll in [0.0, 1000.0] {
+    tab.scroll_by(css("canvas"), 0.0, scroll)
+    buttons = tab.bounding_boxes(css("button"))
+    tab.press("c")
+    expect tab.has_text(css(".shared"), "wouldn't copy")
+    expect_in_place(tab, buttons)
+
+    // Add is refused in one line, and a 1 takes the link away and leaves a short verdict.
+    for key in ["a", "1", "z"] {
+      tab.press(key)
+      expect_in_place(tab, buttons)
+    }
+  }
+}
+
+type Presses = List<u8> where it.size <= 12
+
+test "nothing that's pressed in the workshop moves its buttons" (screen: u8, presses: Presses) {
+  set_time_limit(5m)
+  (width, height) = screens[Int(screen) % screens.size]
+  tab = builder_at("/?workshop", hand: :finger).tab
+  tab.resize(width, height)
+  buttons = tab.bounding_boxes(css("button"))
+  keys = workshop_commands
+    .filter(command => command.id != :try_draft)
+    .map(command => command.keys.replace("plus", "+"))
+  for press in presses {
+    tab.press(keys[Int(press) % keys.size])
+    expect_in_place(tab, buttons)
+  }
 }
