@@ -57,6 +57,7 @@ Rules 3 and 4 aren't in SPEC.md. If a landing could only ever lower the spring, 
 - The workshop is at `?workshop`, and a trial at `?workshop=try`, which opens the workshop if the draft can't be tried. W goes to the workshop from any puzzle.
 - A trial has "Back to the workshop" in place of "Edit a copy" and "Next puzzle". After a handmade field, the next puzzle is a wild one.
 - A shared link stays on show until the draft changes or the workshop is left. It's shown even if the browser won't copy it.
+- No message, verdict or link moves the workshop's buttons, at any size. The link is under the tools in a large window, and otherwise under the picture, which shrinks to make room.
 - A saved draft that can't be read gives way to the first one.
 
 ## What's proved

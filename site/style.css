@@ -254,11 +254,17 @@ main {
 
 /* The workshop */
 
+/* No words can move the tools. The bench's size comes from the window alone, and the tools are a
+   set distance from its foot, so words that need more room take it from above. The browser mustn't
+   scroll to follow them. */
 .bench {
-  grid-template-rows: 1fr auto auto auto 1fr;
+  contain: size;
+  overflow-anchor: none;
+  grid-template-rows: minmax(0, 1fr) auto auto auto 0;
+  min-height: 29rem;
 }
 
-/* There's room for the longest verdict, so that the canvas and the tools stay where they are. */
+/* There's room for the longest verdict, so that the canvas stays where it is. */
 .verdict {
   min-height: 2lh;
   margin: 0;
@@ -271,7 +277,32 @@ main {
 }
 
 .bench .report p {
-  min-height: 2lh;
+  line-height: 1.3;
+}
+
+/* The shared link takes its room from the canvas, unless there's room for it under the tools. */
+.showcase {
+  grid-area: toy;
+  display: flex;
+  flex-direction: column;
+}
+
+.showcase .toy {
+  flex: 1;
+}
+
+@media (min-width: 761px) and (min-height: 640px) {
+  .bench {
+    grid-template-rows: minmax(0, 1fr) auto auto auto max(6rem, 50% - 14rem);
+  }
+
+  .showcase {
+    display: contents;
+  }
+
+  .shared {
+    grid-area: 5 / 1;
+  }
 }
 
 .shared {
@@ -301,6 +332,11 @@ main {
   min-height: 0;
   padding: 0;
   touch-action: manipulation;
+}
+
+/* The look would shrink a button while it's pressed. */
+.toolbox button:active {
+  scale: none;
 }
 
 .toolbox .no-arrow {
@@ -434,7 +470,8 @@ dialog > header p {
   }
 
   .bench {
-    grid-template-rows: 1fr auto auto;
+    grid-template-rows: minmax(0, 1fr) auto auto;
+    min-height: 19rem;
   }
 
   .toolbox {
@@ -486,7 +523,9 @@ dialog > header p {
   }
 
   .bench {
-    grid-template-rows: auto minmax(15rem, 1fr) auto auto;
+    grid-template-rows: auto minmax(0, 1fr) auto auto;
+    gap: 4px;
+    min-height: 37.5rem;
   }
 
   .toolbox {

@@ -20,21 +20,12 @@ pub view Bench() {
         {commentary.describe_verdict(workshop.verdict)}
       </p>
     </section>
-    <DraftCanvas/>
+    <div class="showcase">
+      <DraftCanvas/>
+      <SharedLink/>
+    </div>
     <section class="report">
       <p role="status">{workshop.status}</p>
-      <div class="shared" role="status">
-        if sharing.shared is some(shared) {
-          {shared.note}
-          <input
-            id="link"
-            readonly
-            aria-label="Link to share"
-            value={shared.link}
-            on.focus={document.element("input#link").select()}
-          />
-        }
-      </div>
     </section>
     <section class="toolbox">
       <Heights/>
@@ -53,6 +44,21 @@ pub view Bench() {
       </div>
     </section>
   </main>
+}
+
+view SharedLink() {
+  <div class="shared" role="status">
+    if sharing.shared is some(shared) {
+      {shared.note}
+      <input
+        id="link"
+        readonly
+        aria-label="Link to share"
+        value={shared.link}
+        on.focus={document.element("input#link").select()}
+      />
+    }
+  </div>
 }
 
 view DraftCanvas() {

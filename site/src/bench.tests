@@ -190,6 +190,7 @@ test "pressing things at random in the workshop breaks nothing" {
 }
 
 test "a second press of Raise or Share lands on it too, as the link comes and goes" {
+  set_time_limit(2m)
   (hand, width, height) = each((Hand.mouse, 1280, 800), (Hand.finger, 375, 667))
   me = builder_at("/?workshop", hand: hand)
   me.tab.resize(width, height)
@@ -259,7 +260,7 @@ test "the longest and the shortest words move no button, on any screen, scrolled
 type Presses = List<u8> where it.size <= 12
 
 test "nothing that's pressed in the workshop moves its buttons" (screen: u8, presses: Presses) {
-  set_time_limit(5m)
+  set_time_limit(2m)
   (width, height) = screens[Int(screen) % screens.size]
   tab = builder_at("/?workshop", hand: :finger).tab
   tab.resize(width, height)

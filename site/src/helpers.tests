@@ -11,8 +11,8 @@ pub fn open(address: Str) -> BrowserTab {
   tab
 }
 
-// The widths and heights of phones, upright and sideways, of tablets and of desktop windows. Some are
-// on either side of a size at which style.css changes the layout.
+// The widths and heights of phones, upright and sideways, of tablets and of desktop windows. Some
+// are on either side of a size at which style.css changes the layout.
 pub const screens: List<(Int, Int)> = [
   (320, 568),
   (360, 640),
