@@ -261,3 +261,25 @@ test "a puzzle opens with no step picked, however it's reached" {
 
   expect title(tab) != "Three Ways Down" and tab.texts(css(".caption")) == []
 }
+
+test "a screen reader isn't told where a walk ends until it has ended, or is skipped" {
+  tab = open("/")
+  before = tab.name_of(css("canvas"))
+  expect before.starts_with("The spring is in row 2, column 1.")
+  expect before.contains("In row 2, column 2, red piston at 1.")
+  tab.press("right")
+  wait(2s)
+  expect status(tab) == "Down it goes…" and tab.name_of(css("canvas")) == before
+  if each(true, false) { tab.click("Skip") } else { wait(3s) }
+  after = tab.name_of(css("canvas"))
+  expect after.starts_with("The spring is in row 2, column 6.")
+  expect after.contains("In row 2, column 2, red piston at 6.")
+}
+
+test "during a second walk, a screen reader has the board that the first one left" {
+  tab = open("/?puzzle=hairpin")
+  play_out(tab, "^")
+  tab.press("right")
+  expect status(tab) == "Down it goes…"
+  expect tab.name_of(css("canvas")).starts_with("The spring is in row 1, column 3.")
+}
