@@ -10,7 +10,7 @@ import ./rules/game { Game, allows }
 import ./rules/grid { Direction, Spot }
 import ./rules/hint { hint_for }
 import ./rules/stage { Stage }
-import ./rules/walk { walk_from }
+import ./rules/walk { Board, walk_from }
 import ./scene/celebration { Celebration }
 import ./scene/motion { Cue, Playback, Stride }
 import ./sound
@@ -38,12 +38,16 @@ pub live is_won = not @is_walking and @game.is_won()
 pub live is_endless = not @is_walking and @game.walks.last()?.ending == :endless
 pub live choices: List<Direction> = if @is_walking { [] } else { @game.choices() }
 pub live stride = @playback?.stride() else Stride.standing(@game.board())
+pub live told_board = board_to_tell(@game, @playback)
 
 pub live status: Text = if @is_walking {
   "Down it goes…"
 } else {
   @remark else commentary.describe(@game)
 }
+
+// The board that's read out.
+fn board_to_tell(game: Game, _playback: Playback?) -> Board { game.board() }
 
 // `opening` is said in place of the usual first message.
 pub fn begin(take next: Stage, opening: Text? = none) {
@@ -81,6 +85,11 @@ fn try_nudge(direction: Direction) -> Outcome {
   } else {
     identical(@game, old @game) and identical(@playback, old @playback)
   }
+
+  // No nudge gives away where its walk will end.
+  spec told = board_to_tell(old @game, old @playback)
+  claim board_to_tell(@game, @playback).spring == told.spring
+  claim identical(board_to_tell(@game, @playback).field, told.field)
 
   if @is_walking or @game.is_won() or @game.nudges_left() == 0 { return :ignored }
   if not @game.nudge(direction) {
@@ -150,6 +159,7 @@ pub fn finish_walk() {
 fn stop_walk() -> Bool {
   claim identical((@stage, @game), old (@stage, @game)) and @playback is none
   claim result == (old @playback is not none)
+  claim identical(board_to_tell(@game, @playback), @game.board())
 
   // Every flag and every endless walk is celebrated, and nothing else is.
   claim if old @playback is some(shown) and shown.walk.ending != :at_rest {
@@ -191,6 +201,7 @@ fn advance_walk(seconds: F64) {
 
 fn advance_playback(seconds: F64) -> List<Cue> {
   claim identical((@stage, @game, @playback?.walk), old (@stage, @game, @playback?.walk))
+  claim identical(board_to_tell(@game, @playback), board_to_tell(old @game, old @playback))
 
   var shown = @playback else return []
   cues = shown.advance(seconds)

@@ -30,7 +30,7 @@ pub view Toy() {
   <div class="toy" role="presentation" on.click={choose(step_under(event))}>
     <canvas
       role="img"
-      aria-label={commentary.describe_board(play.game.board(), play.stage.puzzle.flag)}
+      aria-label={commentary.describe_board(play.told_board, play.stage.puzzle.flag)}
       class.clickable={@is_on_choice}
       on.mount={await keep_painting(element)}
       on.pointermove={if not event.touch { @pointed_at = step_under(event) }}

@@ -1,5 +1,8 @@
 import test_tabs { BrowserTab, TestColor, becomes_true, css, role, wait }
 import ./helpers { headline, open, pixel_of, play_out, status, title }
+import ./rules/campaign { stages }
+import ./rules/game { Game }
+import ./rules/solver { winning_nudge }
 import ./scene/camera { Pixel }
 
 with test_tabs
@@ -282,4 +285,27 @@ test "during a second walk, a screen reader has the board that the first one lef
   tab.press("right")
   expect status(tab) == "Down it goes…"
   expect tab.name_of(css("canvas")).starts_with("The spring is in row 1, column 3.")
+}
+
+test "in every puzzle, each walk is read out as it began until it's skipped" {
+  set_time_limit(2m)
+  stage = stages[each(0..stages.size)]
+  tab = open("/?puzzle={stage.id}")
+  tab.set_frame_rate(1)
+  var game = Game(stage.puzzle)
+  while winning_nudge(game.board(), stage.puzzle.flag, game.nudges_left()) is some(direction) {
+    before = commentary.describe_board(game.board(), stage.puzzle.flag)
+    for key in [direction.name, "z", direction.name] {
+      tab.press(key)
+      wait(1s)
+      expect tab.is_enabled("Skip") == (key != "z") and tab.name_of(css("canvas")) == before
+    }
+
+    tab.press("s")
+    expect game.nudge(direction)
+    expect tab.name_of(css("canvas")) == commentary.describe_board(game.board(), stage.puzzle.flag)
+    if game.is_won() { break }
+  }
+
+  expect headline(tab) == "You reached the flag!"
 }
