@@ -31,6 +31,7 @@ Rules 3 and 4 aren't in SPEC.md. If a landing could only ever lower the spring, 
 - A reload starts the puzzle over, since a game is only a few nudges. Only medals, the workshop's draft and the sound's switch are kept.
 - A medal is earned and saved at the nudge whose walk ends at the flag, or as endless, in any puzzle but a trial of the draft. It's kept whatever happens during that walk.
 - While a walk is being shown, its puzzle's medals look as they did before the nudge, beside the title and in the list of puzzles and its count. The celebration comes at the walk's end, and not at all for a walk that was left.
+- During a walk, the picture's description gives the board as it was before that nudge. It gives the new board when the walk ends or is skipped.
 - An endless walk is reported by its lap, which is the count of steps between the two identical boards. The total after a win counts every step taken.
 - An address with no puzzle in it, or an empty one, opens the first puzzle that's left. So reloading that address after a winning nudge opens the next one.
 - A link that leads to no puzzle opens the first that's left too, and says so. Like any message, that stays until a nudge, a hint, Start over or another puzzle replaces it. Z leaves it there, when there's no nudge to take back.

@@ -46,8 +46,10 @@ pub live status: Text = if @is_walking {
   @remark else commentary.describe(@game)
 }
 
-// The board that's read out.
-fn board_to_tell(game: Game, _playback: Playback?) -> Board { game.board() }
+// The board that's read out. During a walk, it's the one that the walk began on.
+fn board_to_tell(game: Game, playback: Playback?) -> Board {
+  if playback is some(shown) { shown.walk.boards[0] } else { game.board() }
+}
 
 // `opening` is said in place of the usual first message.
 pub fn begin(take next: Stage, opening: Text? = none) {
