@@ -19,13 +19,30 @@ test "a draft that can't be won is tried with 7 nudges, and its endless walk ear
   expect title(me.tab) == "Your Draft" and headline(me.tab) == "7 nudges left"
   expect me.tab.count(css(".medal")) == 0
   me.press("Hint")
-  expect status(me.tab) == "The flag can't be reached in this field."
+  expect status(me.tab) == "The flag can't be reached in 7 nudges."
   play_out(me.tab, "v")
   expect status(me.tab).starts_with("An endless walk! The same board comes back every 6 steps.")
   expect me.tab.count(css(".cheering")) == 1
   me.press("Back to the workshop")
   expect me.shows("5 1y 2S 1\n4m> 2r 1gv 5\n6g^ 3m 5r< 6yF")
   expect me.tab.stored(:local, "spring-progress") is none
+}
+
+test "a trial with no hint to give says only that 7 nudges won't do, since 8 may" {
+  me = builder_at("/?workshop")
+  if each(true, false) {
+    me.use_at(2, 2, "Height 2")
+  } else {
+    eight_nudges = "0032a000q26000j5h00081f00055o00006200017300037500054200061408rm"
+    me.tab.store(:local, "spring-draft", "\"{eight_nudges}\"")
+  }
+
+  me.press("Try it")
+  me.press("Hint")
+  expect status(me.tab) == "The flag can't be reached in 7 nudges."
+  me.tab.visit("/?puzzle=hairpin")
+  me.press("Hint")
+  expect status(me.tab) == "Try nudging up."
 }
 
 test "winning a trial earns no flag, and leads back to the draft as it was built" {
