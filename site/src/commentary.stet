@@ -3,12 +3,11 @@ import ./rules/draft { Draft, Refusal }
 import ./rules/field { Field, Step }
 import ./rules/game { Game }
 import ./rules/grid { Spot }
-import ./rules/hint { Hint }
+import ./rules/hint { hint_for }
 import ./rules/verdict { Verdict }
 import ./rules/walk { Board }
 
 pub const bad_link = "That link doesn't lead to a puzzle, so here's another one."
-pub const no_way = "The flag can't be reached in this field."
 
 pub fn describe(game: Game) -> Text {
   if game.is_won() { return describe_win(game) }
@@ -38,7 +37,9 @@ fn describe_win(game: Game) -> Text {
   "It took {steps}, every one of them down, to reach a flag that began {levels} higher."
 }
 
-pub fn describe_hint(hint: Hint) -> Text {
+// The hint for a game that hasn't been won.
+pub fn advise(game: Game) -> Text {
+  hint = hint_for(game) else return "The flag can't be reached in this field."
   if hint.undo_count == 0 { return "Try nudging {hint.direction.name}." }
   "You can't reach the flag from here. Undo {hint.undo_count.with_noun("nudge", "nudges")}, and try another way."
 }

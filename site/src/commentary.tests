@@ -1,7 +1,7 @@
 import ./rules/campaign { stages }
 import ./rules/draft { at, copied }
 import ./rules/grid { Direction }
-import ./rules/verdict { judge }
+import ./rules/verdict { Tinkering, judge }
 
 fn after(number: Int, nudges: [Direction]) -> Game {
   var game = Game(stages[number - 1].puzzle)
@@ -83,4 +83,20 @@ test "each kind of verdict has its words" {
     ),
   )
   expect describe_verdict(judge(copied(id).with_flag(flag))) == words
+}
+
+test "a trial's hint rules the flag out just when the verdict does, and in the same words" (
+  tinkering: Tinkering,
+  nudges: List<Direction>,
+) {
+  verdict = judge(tinkering.draft()) else return
+  var game = Game(verdict.puzzle)
+  for direction in nudges { _ = game.nudge(direction) }
+  if game.is_won() { return }
+  advice = advise(game)
+  if verdict.can_be_won() {
+    expect advice.starts_with("Try nudging") or advice.ends_with("and try another way.")
+  } else {
+    expect advice == describe_verdict(verdict).replace(" It hides an endless walk.", "")
+  }
 }

@@ -8,7 +8,6 @@ import ./progress
 import ./rules/campaign
 import ./rules/game { Game, allows }
 import ./rules/grid { Direction, Spot }
-import ./rules/hint { hint_for }
 import ./rules/stage { Stage }
 import ./rules/walk { Board, walk_from }
 import ./scene/celebration { Celebration }
@@ -120,7 +119,7 @@ pub fn ask_for_hint() {
   claim identical((@stage, @game, @playback), old (@stage, @game, @playback))
 
   if @is_walking or @game.is_won() { return }
-  @remark = hint_for(@game).map(hint => commentary.describe_hint(hint)) else commentary.no_way
+  @remark = commentary.advise(@game)
 }
 
 pub fn undo() {
