@@ -50,7 +50,7 @@ Rules 3 and 4 aren't in SPEC.md. If a landing could only ever lower the spring, 
 - "Keep my draft" has the focus. It and Escape leave the game as it was, and a walk goes on behind the question as it does behind any dialog. The browser's Back and Forward keep the draft too, and go where they always do.
 - Undo takes back each edit since the page was loaded, including "Edit a copy".
 - The verdict says that the flag isn't higher than the spring, or that 7 nudges can't reach it, or else the fewest nudges that win and how many sequences of that many do. The field's allowance is that fewest number, or 7. The verdict adds whether the allowance can set off an endless walk.
-- "Try it" plays a draft whose flag is higher than its spring, with its allowance, for no medals.
+- "Try it" plays a draft whose flag is higher than its spring, with its allowance, for no medals. Where a trial has no hint to give, Hint says "The flag can't be reached in 7 nudges."
 - "Share" gives a link to a draft that can be won. It holds the whole field, in at most 100 letters, digits and hyphens, and the same field always gives the same link. It opens as "A Handmade Field", with its allowance and medals of its own.
 - A link that's cut short, has one character changed, or holds a field that couldn't have been shared, is a bad link.
 - An edit that would change nothing, such as stairs that are already in place or a copy of the field that's already the draft, leaves nothing to undo.

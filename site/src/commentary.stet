@@ -39,9 +39,14 @@ fn describe_win(game: Game) -> Text {
 
 // The hint for a game that hasn't been won.
 pub fn advise(game: Game) -> Text {
-  hint = hint_for(game) else return "The flag can't be reached in this field."
+  hint = hint_for(game) else return out_of_reach(game.puzzle.nudges)
   if hint.undo_count == 0 { return "Try nudging {hint.direction.name}." }
   "You can't reach the flag from here. Undo {hint.undo_count.with_noun("nudge", "nudges")}, and try another way."
+}
+
+// The search stops at the allowance, so more nudges might still win.
+fn out_of_reach(nudges: Int) -> Text {
+  "The flag can't be reached in {nudges.with_noun("nudge", "nudges")}."
 }
 
 // Why the spring can't take the step ahead of it.
@@ -78,7 +83,7 @@ pub fn describe_verdict(judged: Verdict?) -> Text {
   finding: Text = if verdict.can_be_won() {
     "Can be won in {nudges}, in {verdict.ways.with_noun("way", "ways")}."
   } else {
-    "The flag can't be reached in {nudges}."
+    out_of_reach(verdict.puzzle.nudges)
   }
 
   if verdict.has_endless_walk { "{finding} It hides an endless walk." } else { finding }
