@@ -1,5 +1,6 @@
 import test_tabs { BrowserTab, css, role }
-import ./helpers { open }
+import ./helpers { open, screens }
+import ./rules/campaign { stages }
 
 with test_tabs
 
@@ -23,4 +24,18 @@ test "on a phone, the list of puzzles has Close at the top right, and its count 
   tab.click("Puzzles")
   expect tab.is_visible("0 of 18 flags reached")
   expect_heading_in_line(tab)
+}
+
+test "each dialog has Close at the top right on any screen, even with the longest count" {
+  set_time_limit(3m)
+  tab = open("/")
+  tab.set_frame_rate(1)
+  ids = stages.map(stage => "\"{stage.id}\"").join(",")
+  tab.store(:local, "spring-progress", "\{\"flags\":[{ids}]}")
+  tab.click(each("Puzzles", "How to play"))
+  expect tab.is_visible(role(:dialog, "How to play")) or tab.is_visible("18 of 18 flags reached")
+  for (width, height) in screens + List.filled_by(24, i => (320 + 5 * i, 568)) {
+    tab.resize(width, height)
+    expect_heading_in_line(tab)
+  }
 }
