@@ -368,10 +368,16 @@ dialog {
   background: #1b1c3c;
 }
 
+/* Where it's narrow, the note wraps, and Close stays in its corner. */
 dialog > header {
   display: flex;
+  flex-wrap: nowrap;
   align-items: center;
   gap: 16px;
+}
+
+dialog > header button {
+  flex: none;
 }
 
 dialog h2 {
