@@ -96,9 +96,11 @@ These rest on Stet's model of a page, which is experimental.
 - A nudge that the rules allow is spent, and its walk begins to play. That it plays to the end is only tested. Any other nudge changes nothing in the game, and nor does one that comes during a walk.
 - Undo takes back the last nudge. Start over and opening a puzzle begin a fresh game. Each of those stops any walk or celebration.
 - A hint, Skip and the passing of time never change the game.
+- From a nudge until its walk is finished or skipped, the board that's kept for reading out stays as it was, and then it's the game's. That the picture's description gives that board is only tested.
 - When a walk is finished or skipped, a celebration begins if it ended at the flag or as endless, and not otherwise.
 - The page asks to save a medal only when the game has earned it, only for the open puzzle, and never in a trial. That you end up with just the medals that you earned is only tested.
 - The page asks to save the draft only from a tool, Undo or "Edit a copy". That nothing else changes the draft, and that playing never does, is only tested.
+- A copy replaces the draft only after a yes to a question, unless the draft is One Good Push or is already that field. The question's words, its focus and where its buttons are, and that it isn't asked needlessly, are only tested.
 
 ## What's checked as it runs
 
@@ -114,6 +116,8 @@ The generator runs the solver on every field that it grows, and hands out only o
 - That the message for an endless walk gives its lap, for every one in the eighteen puzzles.
 - The verdict against playing out every game, for puzzles that are edited at random, and wherever the eighteen puzzles' flags are put.
 - The workshop's tools, each by mouse, by touch and by keys, and its Undo, saving, trials and sharing, with two tabs as well.
+- That the workshop's buttons stay put and its words overlap nothing, on sixteen sizes of screen, for its longest words and for keys that are pressed at random. On the same screens, that "Replace it" isn't where "Edit a copy" was, and that a dialog's Close is at its top right.
+- That a trial's hint rules the flag out just when the verdict does, for puzzles that are edited at random.
 - That a flight of stairs is one edit, which is saved, judged and shared, and that stairs which are already in place leave nothing to undo.
 - What the workshop's canvas shows, and that each spot can be picked, even a gap among the tallest steps.
 - What the canvas shows in play. Tests record whole frames, and look at what's on top: each step's number, color and arrow, the spring and its number, the flag and the nudge buttons. They do that along every puzzle's solution, on wild fields, and for a low step among the tallest ones. They let the spring hide the arrow that it stands on, and a nudge button cover part of the flag. A few frames are read for the lit pair, the pipes, a step in motion and the celebrations.
@@ -121,6 +125,7 @@ The generator runs the solver on every field that it grows, and hands out only o
 - That a real canvas shows those frames, by some of its pixels in Chromium. Its digits are compared with each other, and their shapes were only checked by eye.
 - The animation, in which each pair adds up to 7 in every frame.
 - That the game is of the open puzzle, that the walk on show is its latest, and that every medal which it has earned is already saved, unless it's a trial. That's checked after each event of every page test.
+- That the picture's description waits for each walk, along every puzzle's solution.
 - That a new medal is hidden during its walk, and kept after each way of leaving it, in a written, a wild and a daily puzzle.
 - The page's words, keys, clicks, taps, links, saved progress and fit on a phone, and reading fields from their notation.
 
