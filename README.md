@@ -29,7 +29,7 @@ Rules 3 and 4 aren't in SPEC.md. If a landing could only ever lower the spring, 
 - A tap on a step that the spring can reach nudges at once. Undo is free.
 - The spring may cover part of the arrow under it, and a nudge button part of the flag.
 - A reload starts the puzzle over, since a game is only a few nudges. Only medals, the workshop's draft and the sound's switch are kept.
-- A medal is earned and saved at the nudge whose walk ends at the flag, or as endless, in any puzzle but a trial of the draft. It's kept whatever happens during that walk.
+- A medal is earned and saved at the nudge whose walk ends at the flag, or as endless, in any puzzle but a trial of the draft. It's kept however that walk is left.
 - While a walk is being shown, its puzzle's medals look as they did before the nudge, beside the title and in the list of puzzles and its count. The celebration comes at the walk's end, and not at all for a walk that was left.
 - During a walk, the picture's description gives the board as it was before that nudge. It gives the new board when the walk ends or is skipped.
 - An endless walk is reported by its lap, which is the count of steps between the two identical boards. The total after a win counts every step taken.
@@ -60,6 +60,15 @@ Rules 3 and 4 aren't in SPEC.md. If a landing could only ever lower the spring, 
 - A shared link stays on show until the draft changes or the workshop is left. It's shown even if the browser won't copy it.
 - No message, verdict or link moves the workshop's buttons, at any size. The link is under the tools in a large window, and otherwise under the picture, which shrinks to make room.
 - A saved draft that can't be read gives way to the first one.
+
+## Known limits
+
+- There's no Redo.
+- Undo during a half-made link gives up the link, and also takes back the edit before it.
+- A second press on "Back to the workshop", after a trial is won, can land on Undo or Remove.
+- A browser that's killed within seconds of a save can lose that medal, or that edit.
+- A handmade link with two characters swapped can open another field, with no warning.
+- The canvas is painted in every frame, even at rest, so an open page keeps the processor busy.
 
 ## What's proved
 
@@ -129,7 +138,7 @@ The generator runs the solver on every field that it grows, and hands out only o
 - That a new medal is hidden during its walk, and kept after each way of leaving it, in a written, a wild and a daily puzzle.
 - The page's words, keys, clicks, taps, links, saved progress and fit on a phone, and reading fields from their notation.
 
-A verdict usually takes about 10 ms. A search for the slowest drafts found some that take about 100 ms, in Chromium on a desktop processor. Those times were measured by hand.
+A verdict usually takes about 10 ms. The slowest draft that a search has found takes 230 to 240 ms in Chromium. Those times were measured by hand.
 
 The moment of each sound is tested, as are one walk's notes, that a walk which was left isn't cheered, and that no note begins while the sound is off. Those tests stop at the port in speaker.stet, and nobody has listened to the real thing.
 
