@@ -2,11 +2,10 @@
 import test_tabs { BoundingBox, BrowserTab, css, role }
 import ./commands { workshop_commands }
 import ./helpers { headline, play_out, screens, status, title }
-import ./rules/catalog { shared_id }
 import ./rules/code { code_of }
-import ./rules/draft { drawn }
+import ./rules/samples { drawn, first_draft, shared_id }
 import ./sharing { Copier }
-import ./workshop { Builder, Hand, builder_at, first_draft }
+import ./workshop { Builder, Hand, builder_at }
 
 with test_tabs
 

@@ -1,52 +1,38 @@
 import ./rules/campaign { stages }
-import ./rules/draft { at, copied }
 import ./rules/grid { Direction }
-import ./rules/verdict { Tinkering, judge }
-
-fn after(number: Int, nudges: [Direction]) -> Game {
-  var game = Game(stages[number - 1].puzzle)
-  for direction in nudges { expect game.nudge(direction) }
-  game
-}
+import ./rules/samples { Tinkering, at, copied, game_after, games_from }
+import ./rules/verdict { judge }
 
 test "a walk is reported with its length, the spring's height and what can be done next" {
-  expect describe(after(2, [:left])) == "The spring took 2 steps, and rests at 6. Which way now?"
-  expect describe(after(2, [:up]))
+  expect describe(game_after("three-ways-down", "<"))
+    == "The spring took 2 steps, and rests at 6. Which way now?"
+  expect describe(game_after("three-ways-down", "^"))
     == "The spring took 1 step, and rests at 1. There's no step down from here, so undo or start over."
-  expect describe(after(2, [:left, :up]))
+  expect describe(game_after("three-ways-down", "<^"))
     == "The spring took 1 step, and rests at 4. That was the last nudge, so undo or start over."
 }
 
 test "a win counts the steps of every walk, and where the flag began and not where it ended" {
-  expect describe(after(7, [:left, :down, :right]))
+  expect describe(game_after("small-talk", "<v>"))
     == "It took 5 steps, every one of them down, to reach a flag that began 3 levels higher."
 }
 
 test "a refusal gives the heights as they are now" {
-  expect explain_refusal(after(2, [:left]).board().facing(:right))
+  expect explain_refusal(game_after("three-ways-down", "<").board().facing(:right))
     == "That step is at 2. From 6, the spring needs a 5."
-  expect explain_refusal(after(2, [:up]).board().facing(:left))
+  expect explain_refusal(game_after("three-ways-down", "^").board().facing(:left))
     == "The spring is at 1, and no step is lower than that."
 }
 
 test "the steps that only lead into a ring aren't counted in its lap" {
-  (game, taken, lap) =
-    each((after(15, [:right, :up]), 8, 6), (after(12, [:left]), 9, 8), (after(17, [:up]), 12, 12))
+  (game, taken, lap) = each(
+    (game_after("waterfall", ">^"), 8, 6),
+    (game_after("the-cloister", "<"), 9, 8),
+    (game_after("ascending-and-descending", "^"), 12, 12),
+  )
   expect game.walks.last()?.step_count() == taken
   expect describe(game)
     .starts_with("An endless walk! The same board comes back every {lap} steps. ")
-}
-
-// This game, and every one that more nudges can make of it.
-fn games_from(game: Game) -> List<Game> {
-  var games: List<Game> = [copy game]
-  for direction in game.choices() {
-    var next = copy game
-    expect next.nudge(direction)
-    games.append(games_from(next))
-  }
-
-  games
 }
 
 // Lets the spring walk on, and counts its steps until the board is the same again.

@@ -1,6 +1,7 @@
 import test_tabs { BrowserTab, css, open_tab, wait }
-import ./rules/campaign { directions, stages }
+import ./rules/campaign { stages }
 import ./rules/grid { Spot }
+import ./rules/samples { directions }
 import ./scene/camera { Camera, Pixel, top_of }
 
 // Frames are slow to paint without a graphics card, so the tests ask for few of them.

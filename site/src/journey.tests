@@ -1,9 +1,8 @@
 import test_tabs { BrowserTab, css, open_blank_tab, open_tab, role, wait }
 import ./commentary { describe_board }
 import ./helpers { headline, open, play_out, status, title }
-import ./rules/campaign { solutions, stages }
-import ./rules/catalog { shared_id }
 import ./rules/grid { Direction }
+import ./rules/samples { campaign_ids, puzzle_of, shared_id, solution_of }
 
 with test_tabs
 
@@ -11,9 +10,9 @@ test "the whole campaign can be played from one puzzle to the next" {
   set_time_limit(5m)
   tab = open("/")
   tab.resize(640, 480)
-  for index, (arrows, _) in solutions {
+  for index, id in campaign_ids {
     expect tab.texts(css(".kicker > span", showing: "Puzzle")) == ["Puzzle {index + 1} of 18"]
-    play_out(tab, arrows)
+    play_out(tab, solution_of(id).0)
     expect tab.is_focused("Next puzzle")
     tab.press("enter")
   }
@@ -143,7 +142,7 @@ test "a wild field can be shared and won, and leads on to another" {
 // catalog.tests pins these fields as native code makes them, and a player gets the JavaScript's.
 test "a link opens the same field in the browser as in the tests" {
   id = each("wild-0", "wild-9223372036854775807", "daily-2027-01-08")
-  puzzle = (catalog.find(id) else panic("{id} opens nothing")).puzzle
+  puzzle = puzzle_of(id)
   tab = open("/?puzzle={id}")
   expect tab.name_of(css("canvas")) == describe_board(puzzle.start, puzzle.flag)
   expect headline(tab) == "{puzzle.nudges} nudges left"
@@ -237,7 +236,7 @@ test "a damaged link opens the puzzle that it names, or says that it couldn't" (
   id = damage.id()
   tab = open("/?puzzle={id}")
   named = catalog.find(id)
-  puzzle = (named else stages[0]).puzzle
+  puzzle = named?.puzzle else puzzle_of("one-good-push")
   expect tab.name_of(css("canvas")) == describe_board(puzzle.start, puzzle.flag)
   expect status(tab) == if named is none and not id.is_empty() { apology } else { usual }
 }

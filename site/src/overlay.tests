@@ -1,6 +1,6 @@
 import test_tabs { BrowserTab, css, role }
 import ./helpers { open, screens }
-import ./rules/campaign { stages }
+import ./rules/samples { campaign_ids }
 
 with test_tabs
 
@@ -30,7 +30,7 @@ test "each dialog has Close at the top right on any screen, even with the longes
   set_time_limit(3m)
   tab = open("/")
   tab.set_frame_rate(1)
-  ids = stages.map(stage => "\"{stage.id}\"").join(",")
+  ids = campaign_ids.map(id => "\"{id}\"").join(",")
   tab.store(:local, "spring-progress", "\{\"flags\":[{ids}]}")
   tab.click(each("Puzzles", "How to play"))
   expect tab.is_visible(role(:dialog, "How to play")) or tab.is_visible("18 of 18 flags reached")

@@ -1,7 +1,8 @@
 // "Edit a copy", and the question that it asks.
 import test_tabs { css, role, wait }
 import ./helpers { headline, play_out, screens, status, title }
-import ./workshop { Builder, Hand, builder_at, first_draft }
+import ./rules/samples { first_draft }
+import ./workshop { Builder, Hand, builder_at }
 
 with test_tabs
 

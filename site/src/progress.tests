@@ -1,7 +1,7 @@
 import test_tabs { BrowserTab, becomes_true, css, wait }
 import ./helpers { headline, open, play_out, title }
-import ./rules/catalog
 import ./rules/game { Game }
+import ./rules/samples { stage_of }
 import ./rules/solver { winning_nudge }
 import ./rules/stage { Stage }
 import ./rules/walk { Ending, Walk }
@@ -111,7 +111,7 @@ fn winning_walks(stage: Stage) -> List<Walk> {
 test "a medal is hidden during the walk that earns it, and kept however that's left" {
   set_time_limit(3m)
   (id, exit) = (each("perpetual-motion", "wild-7", "daily-2027-01-08"), each(Exit.all))
-  stage = catalog.find(id) else panic("{id} opens nothing")
+  stage = stage_of(id)
   tab = open("/?puzzle=seesaw")
   tab.visit("/?puzzle={id}")
   var endings = List<Ending>()

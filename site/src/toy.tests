@@ -1,7 +1,7 @@
 import test_tabs { BrowserTab, TestColor, becomes_true, css, role, wait }
 import ./helpers { headline, open, pixel_of, play_out, status, title }
-import ./rules/campaign { stages }
 import ./rules/game { Game }
+import ./rules/samples { campaign_ids, stage_of }
 import ./rules/solver { winning_nudge }
 import ./scene/camera { Pixel }
 
@@ -289,7 +289,7 @@ test "during a second walk, a screen reader has the board that the first one lef
 
 test "in every puzzle, each walk is read out as it began until it's skipped" {
   set_time_limit(2m)
-  stage = stages[each(0..stages.size)]
+  stage = stage_of(each(campaign_ids))
   tab = open("/?puzzle={stage.id}")
   tab.set_frame_rate(1)
   var game = Game(stage.puzzle)

@@ -1,6 +1,7 @@
 import test_tabs { BrowserTab, css, open_blank_tab, role, wait }
 import ./helpers { headline, open, pixel_of, play_out, status, title }
-import ./rules/draft { all_spots, at, copied, drawn }
+import ./rules/draft { all_spots }
+import ./rules/samples { at, copied, drawn, first_draft }
 import ./scene/camera { Camera, floor_at, top_of }
 
 with test_tabs
@@ -138,8 +139,6 @@ pub fn shows(tab: BrowserTab, expected: Draft) -> Bool {
 fn sentences(text: Str) -> List<Text> {
   text.split('.').list().map(part => Text(part.trim())).sorted()
 }
-
-pub const first_draft = ". 6r 2b 4g 6y .\n2S 1r 5b 3g 1y 5F"
 
 test "the list of puzzles opens the first draft at its own address, and Back leaves it" {
   tab = open("/")

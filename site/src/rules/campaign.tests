@@ -1,85 +1,43 @@
 import ./game { Game }
-import ./grid { Direction, Spot }
-import ./notation { arrow_for }
+import ./grid { Spot }
+import ./samples { campaign_ids, game_after, games_from, nudged, puzzle_of, solution_of, stage_of }
 import ./solver { winning_nudge }
 import ./walk { Walk }
 
-// Each puzzle's nudges, and how many steps they make. A separate program worked these out.
-pub const solutions: List<(Text, Int)> = [
-  (">", 5),
-  ("<v", 3),
-  (">v", 4),
-  (">", 16),
-  ("^>", 10),
-  ("v>", 8),
-  ("<v>", 5),
-  ("<^>", 12),
-  (">^>", 12),
-  (">^>v", 15),
-  ("v^<^", 16),
-  ("<v<^", 16),
-  ("^<v>^", 10),
-  ("v^>v>", 18),
-  (">^<vv", 18),
-  ("^<^<^>", 21),
-  (">^^<v^", 10),
-  ("<<v<v>^", 20),
-]
-
-pub fn directions(arrows: Str) -> List<Direction> {
-  arrows.bytes.filter_map(mark => arrow_for(mark))
-}
-
 test "each puzzle is won by its solution, with the last nudge" {
-  expect stages.size == solutions.size
-  for index, (arrows, step_count) in solutions {
-    var game = Game(stages[index].puzzle)
-    for direction in directions(arrows) { expect game.nudge(direction) }
+  expect stages.size == 18
+  for id in campaign_ids {
+    (arrows, step_count) = solution_of(id)
+    game = game_after(id, arrows)
     expect game.is_won() and game.nudges_left() == 0
     expect game.walks.sum(walk => walk.step_count()) == step_count
   }
 }
 
 test "no puzzle can be won with a nudge to spare" {
-  puzzle = stages[each(0..stages.size)].puzzle
+  puzzle = puzzle_of(each(campaign_ids))
   expect winning_nudge(puzzle.start, puzzle.flag, puzzle.nudges - 1) is none
 }
 
 test "the puzzles that are said to hide an endless walk are the ones that do" {
-  for index, stage in stages {
-    expect stage.has_endless_walk == [6, 9, 12, 15, 17].has(index + 1)
-  }
+  expect stages.filter(stage => stage.has_endless_walk).map(stage => stage.id) == [
+    "perpetual-motion", "merry-go-round", "the-cloister", "waterfall", "ascending-and-descending",
+  ]
 }
 
-test "no two puzzles share an id" {
-  expect Set.of(stages.map(stage => stage.id)).size == stages.size
-}
+test "no two puzzles share an id" { expect Set.of(campaign_ids).size == stages.size }
 
 test "Waterfall's tip doesn't steer a player away from the endless walk that its flag needs" {
-  stage = stages.first_where(it => it.id == "waterfall") else panic("there's no Waterfall")
-  var game = Game(stage.puzzle)
-  for direction in directions(">^<vv") { expect game.nudge(direction) }
+  (stage, game) = (stage_of("waterfall"), game_after("waterfall", ">^<vv"))
   expect game.is_won() and game.walks[1].ending == :endless
   expect not stage.tip.contains("not on the way to the flag")
-}
-
-fn after(game: Game, direction: Direction) -> Game {
-  var next = copy game
-  expect next.nudge(direction)
-  next
-}
-
-// Every way in which the game can be won from here.
-fn wins_from(game: Game) -> List<Game> {
-  if game.is_won() { return [game] }
-  game.choices().flat_map(direction => wins_from(after(game, direction)))
 }
 
 // What the tips say, and whether each is so of this win and its puzzle.
 fn statements(win: Game) -> List<(Text, Bool)> {
   (puzzle, walks, fresh) = (win.puzzle, win.walks, Game(win.puzzle))
   (steps, flag) = (puzzle.start.field.steps, puzzle.flag)
-  openings = fresh.choices().flat_map(direction => after(fresh, direction).walks)
+  openings = fresh.choices().flat_map(direction => nudged(fresh, direction).walks)
   landings = walks.flat_map(walk => walk.boards[1..].map(board => board.spring))
   pressed = landings.filter(spot => steps[spot].color is not none)
   (before, later) = (distance(puzzle.start.spring, flag), distance(landings[0], flag))
@@ -115,8 +73,8 @@ fn distance(a: Spot, b: Spot) -> Int { (a.column - b.column).abs() + (a.row - b.
 
 // A new tip fails here until `statements` has a line for it.
 test "each puzzle's tip is true, however the puzzle is won" {
-  stage = stages[each(0..stages.size)]
-  wins = wins_from(Game(stage.puzzle))
+  stage = stage_of(each(campaign_ids))
+  wins = games_from(Game(stage.puzzle)).filter(game => game.is_won())
   expect not wins.is_empty()
   for win in wins {
     said = statements(win).filter(((words, _)) => stage.tip.contains(words))

@@ -2,13 +2,10 @@
 // here fails, undo the change, and don't update the test. A new generator needs a new kind of id.
 import codec
 import sha256
-import ./draft { at, copied }
 import ./grid { Spot }
 import ./notation { arrow_for }
 import ./puzzle { Puzzle }
-import ./verdict { Tinkering }
-
-fn opened_by(id: Str) -> Puzzle { (find(id) else panic("{id} opens nothing")).puzzle }
+import ./samples { Tinkering, at, copied, puzzle_of, shared_id }
 
 // The puzzle's nudges, and then its field in the notation of notation.stet.
 fn written(puzzle: Puzzle) -> Text {
@@ -37,18 +34,18 @@ fn word_at(puzzle: Puzzle, spot: Spot) -> Text {
 }
 
 fn fingerprint(ids: [Text]) -> Text {
-  codec.hex(sha256.sha256(ids.map(id => written(opened_by(id))).join("\n")))
+  codec.hex(sha256.sha256(ids.map(id => written(puzzle_of(id))).join("\n")))
 }
 
 test "a wild link opens the field that it always has" {
-  expect written(opened_by("wild-0")) == """
+  expect written(puzzle_of("wild-0")) == """
     5 nudges
     4m>F 2    3m   4r   1g
     5^   6b   2c   3S   2
     .    2y   6p   2>   1b
     6g   5y   1p   3r   5c
     """
-  expect written(opened_by("wild-9223372036854775807")) == """
+  expect written(puzzle_of("wild-9223372036854775807")) == """
     4 nudges
     2    1m   5o   3c   6mv
     3S   2    3p   6rF  5g
@@ -58,7 +55,7 @@ test "a wild link opens the field that it always has" {
 }
 
 test "a daily link opens the field that it always has" {
-  expect written(opened_by("daily-2027-01-08")) == """
+  expect written(puzzle_of("daily-2027-01-08")) == """
     4 nudges
     2g   5    1o   4c   3m
     3b   4b   3c   5g<  6r
@@ -96,12 +93,9 @@ test "the campaign's puzzles keep their ids" {
   for index, id in ids.words().list() { expect find(id) == campaign.stages[index] }
 }
 
-// Doubling Back, with its flag moved to the back left.
-pub const shared_id = "handmade-n13520322640e1526000000000000062855000638003442000000000000060h"
-
 test "a handmade link opens the field that it always has" {
   expect handmade_id(copied("doubling-back").with_flag(at(1, 1))) == shared_id
-  expect written(opened_by(shared_id)) == """
+  expect written(puzzle_of(shared_id)) == """
     3 nudges
     5bvF 1o   3m   5c   2c
     3S   2    2b   6y   4m

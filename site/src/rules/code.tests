@@ -1,5 +1,4 @@
-import ./draft { at, copied, drawn }
-import ./verdict { Tinkering }
+import ./samples { Tinkering, at, copied, drawn }
 
 // People keep drafts and share links by these codes. If this fails, undo the change.
 test "a code means what it always has" {

@@ -1,24 +1,9 @@
 import ./campaign { stages }
-import ./catalog
-import ./notation { find_mark, read_field }
-
-// Rows and columns are counted from 1 here, as the page counts them.
-pub fn at(row: Int, column: Int) -> Spot { Spot { column: column - 1, row: row - 1 } }
-
-pub fn drawn(text: Str) -> Draft {
-  field = read_field(text) else panic("that isn't a field")
-  (some(spring), some(flag)) =
-    (find_mark(text, "S"), find_mark(text, "F")) else panic("it needs a spring and a flag")
-  Draft.of(field, spring, flag) else panic("that isn't a draft")
-}
-
-pub fn copied(id: Str) -> Draft {
-  Draft.copy_of((catalog.find(id) else panic("{id} opens nothing")).puzzle)
-}
+import ./samples { at, copied, drawn, first_draft }
 
 test "every puzzle can be copied, at its own rows and columns" {
   for stage in stages { expect copied(stage.id).board() == stage.puzzle.start }
-  expect copied("one-good-push") == drawn(". 6r 2b 4g 6y .\n2S 1r 5b 3g 1y 5F")
+  expect copied("one-good-push") == drawn(first_draft)
   expect copied(each("wild-0", "daily-2027-01-08")).step_at(at(4, 5)) is not none
 }
 

@@ -1,7 +1,6 @@
-import ./campaign { stages }
-import ./draft { all_spots, at, copied, drawn }
 import ./game { Game }
 import ./grid { Direction }
+import ./samples { Tinkering, at, campaign_ids, copied, drawn, stage_of }
 
 // The allowance, the ways to win, and whether there's an endless walk.
 fn findings(draft: Draft) -> (Int, Int, Bool)? {
@@ -9,7 +8,7 @@ fn findings(draft: Draft) -> (Int, Int, Bool)? {
 }
 
 test "a copy of each puzzle gets that puzzle's own nudges" {
-  stage = stages[each(0..stages.size)]
+  stage = stage_of(each(campaign_ids))
   verdict = judge(copied(stage.id)) else panic("its flag is higher")
   expect verdict.puzzle == stage.puzzle and verdict.can_be_won()
   expect verdict.has_endless_walk == stage.has_endless_walk
@@ -33,44 +32,6 @@ test "an endless walk counts only if the allowance can set it off" {
   expect findings(draft.with_flag(at(2, 1))) == (1, 1, false)
   expect findings(draft.with_flag(at(1, 1))) == (1, 1, true)
   expect findings(draft.with_flag(at(3, 4))) == (7, 0, true)
-}
-
-pub type Edit =
-  | stone(u8, u8)
-  | remove(u8)
-  | height(u8, u8)
-  | arrow(u8, Direction?)
-  | link(u8, u8)
-  | unlink(u8)
-  | spring(u8)
-  | flag(u8)
-  | stairs(u8)
-
-// One of the puzzles, after whichever of these edits aren't refused.
-pub data Tinkering { puzzle: u8, edits: List<Edit> }
-
-pub fn Tinkering.draft(self) -> Draft {
-  var draft = Draft.copy_of(stages[Int(@puzzle) % stages.size].puzzle)
-  for change in @edits {
-    draft = edited(draft, change) catch _ { continue }
-  }
-
-  draft
-}
-
-fn edited(draft: Draft, change: Edit) -> Draft {
-  spots = all_spots()
-  match change {
-    :stone(i, level) => draft.with_stone(spots[i % 30], Int(level % 6) + 1)
-    :remove(i) => draft.without(spots[i % 30])
-    :height(i, level) => draft.with_height(spots[i % 30], level % 8)
-    :arrow(i, arrow) => draft.with_arrow(spots[i % 30], arrow)
-    :link(i, j) => draft.linked(spots[i % 30], spots[j % 30])
-    :unlink(i) => draft.unlinked(spots[i % 30])
-    :spring(i) => draft.with_spring(spots[i % 30])
-    :flag(i) => draft.with_flag(spots[i % 30])
-    :stairs(i) => draft.with_stairs(spots[i % 30])
-  }
 }
 
 // Plays every game there is, one nudge at a time, without the solver.
@@ -97,7 +58,7 @@ test "the verdict agrees with playing every game" (tinkering: Tinkering) {
 }
 
 test "the verdict agrees with playing every game, wherever a puzzle's flag is put" {
-  draft = copied(stages[each(0..stages.size)].id)
+  draft = copied(each(campaign_ids))
   for spot, _ in draft.field.steps {
     if spot == draft.spring { continue }
     expect findings(draft.with_flag(spot)) == played_out(draft.with_flag(spot))
@@ -106,7 +67,7 @@ test "the verdict agrees with playing every game, wherever a puzzle's flag is pu
 
 // A separate program searched for the drafts that take the most work to judge. These have one or
 // two thousand walks in their seven nudges, with some 13,000 steps.
-pub const hardest: List<Text> = [
+const hardest: List<Text> = [
   """
     1    3r   6ov  2    4y<  4>
     6<F  3yv  5<   1g>  5    4rv

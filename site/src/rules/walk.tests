@@ -1,7 +1,8 @@
-import ./notation { find_mark, read_field }
+import ./notation { find_mark }
+import ./samples { at, field_of }
 
 fn walk_on(text: Str, heading: Direction) -> Walk {
-  field = read_field(text) else panic("that isn't a field")
+  field = field_of(text)
   spring = find_mark(text, "S") else panic("there's no spring")
   flag = find_mark(text, "F") else Spot { column: -9, row: -9 }
   walk_from(Board { field, spring, heading }, flag)
@@ -57,6 +58,5 @@ test "a walk that comes back to an identical board is stopped as endless" {
 test "the board that comes back needn't be the first" {
   walk = walk_on("3S 2 1r> 5b 3gv\n. . 2b^ 4g 6r<", :right)
   expect heights(walk) == [3, 2, 6, 4, 2, 6, 4, 2, 6] and walk.ending == :endless
-  expect walk.lap().map(spot => (spot.column, spot.row))
-    == [(2, 0), (3, 0), (4, 0), (4, 1), (3, 1), (2, 1)]
+  expect walk.lap() == [at(1, 3), at(1, 4), at(1, 5), at(2, 5), at(2, 4), at(2, 3)]
 }

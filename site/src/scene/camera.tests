@@ -1,5 +1,6 @@
 import ../rules/campaign { stages }
 import ../rules/grid { Direction }
+import ../rules/samples { at }
 
 test "every puzzle fits in a wide picture and in a tall one" {
   (width, height) = each((900.0, 300.0), (320.0, 700.0))
@@ -14,7 +15,7 @@ test "every puzzle fits in a wide picture and in a tall one" {
 }
 
 test "up, right, down and left go those ways on the screen, and a higher step is higher up" {
-  (camera, spot) = (Camera {}, Spot { column: 1, row: 1 })
+  (camera, spot) = (Camera {}, at(2, 2))
   from = camera.project(top_of(spot, 3.0))
   for way in Direction.all {
     to = camera.project(top_of(spot.toward(way), 3.0))

@@ -1,9 +1,9 @@
-import ../rules/campaign { stages }
+import ../rules/samples { puzzle_of }
 import ../rules/walk { walk_from }
 
 // This walk has sixteen steps, and six of them are rebounds.
 fn long_walk() -> Walk {
-  puzzle = stages[3].puzzle
+  puzzle = puzzle_of("the-long-way-round")
   walk_from(puzzle.start.facing(:right), puzzle.flag)
 }
 
@@ -37,7 +37,7 @@ test "a long pause between frames ends on the last board" {
 }
 
 test "each landing and each rebound is heard once, at any frame rate" {
-  puzzle = stages[0].puzzle
+  puzzle = puzzle_of("one-good-push")
   var playback = Playback(walk_from(puzzle.start, puzzle.flag)), cues = List<Cue>()
   seconds = each(0.007, 0.25, 3.0)
   while not playback.is_over() { cues.append(playback.advance(seconds)) }

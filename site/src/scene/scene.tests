@@ -1,12 +1,11 @@
 // A player reads the rules from the canvas, so these tests read it back.
 import math { tau }
-import ../rules/campaign { directions, solutions, stages }
-import ../rules/catalog
-import ../rules/draft { Draft, all_spots, at, copied, drawn }
+import ../rules/draft { Draft, all_spots }
 import ../rules/field { Color }
 import ../rules/game { Game }
-import ../rules/notation { read_field }
-import ../rules/verdict { Tinkering }
+import ../rules/samples {
+  Tinkering, at, campaign_ids, copied, drawn, field_of, game_after, puzzle_of, solution_of,
+}
 import ../rules/walk { Board }
 import ./camera { Camera, Place, floor_at }
 import ./canvas { Canvas, Picture, distance }
@@ -33,15 +32,9 @@ fn at_rest(game: Game) -> Scene {
 }
 
 // A puzzle as it begins, and after each nudge of its solution.
-fn games_of(index: Int) -> List<Game> {
-  var game = Game(stages[index].puzzle)
-  var games: List<Game> = [game]
-  for direction in directions(solutions[index].0) {
-    expect game.nudge(direction)
-    games.push(game)
-  }
-
-  games
+fn games_of(id: Str) -> List<Game> {
+  (arrows, _) = solution_of(id)
+  List.filled_by(arrows.size + 1, made => game_after(id, arrows[..made]))
 }
 
 fn Frame.board(self) -> Board { @scene.stride.before }
@@ -151,7 +144,7 @@ fn Frame.invites(self, way: Direction) -> Bool {
 }
 
 test "each puzzle is drawn truly, all the way to its flag" {
-  for game in games_of(each(0..stages.size)) { frame_of(at_rest(game)).expect_truth() }
+  for game in games_of(each(campaign_ids)) { frame_of(at_rest(game)).expect_truth() }
 }
 
 test "a wild field is drawn truly, wherever the spring has got to" (
@@ -159,14 +152,13 @@ test "a wild field is drawn truly, wherever the spring has got to" (
   nudges: List<Direction>,
 ) {
   set_time_limit(5m)
-  var game = Game((catalog.find("wild-{number}") else panic("that opens nothing")).puzzle)
+  var game = Game(puzzle_of("wild-{number}"))
   for direction in nudges { _ = game.nudge(direction) }
   frame_of(at_rest(game)).expect_truth()
 }
 
 test "the flag can be seen when a nudge button is in front of its cloth" {
-  stage = catalog.find(each("wild-639", "wild-949")) else panic("that opens nothing")
-  frame_of(at_rest(Game(stage.puzzle))).expect_truth()
+  frame_of(at_rest(Game(puzzle_of(each("wild-639", "wild-949"))))).expect_truth()
 }
 
 // The spring and the flag used to clip the number, and hide the arrow, of a 1 just behind a 6.
@@ -175,7 +167,7 @@ test "a step in the middle of the tallest ones can be read, whichever has the sp
   (low, arrow) = (each(1, 2, 5), each("", "^", ">", "v", "<"))
   (wall, pit) = ("6{each("", "^", ">")}", "{low}{arrow}")
   text = "{wall} {wall} {wall}\n{wall} {pit} {wall}\n{wall} {wall} {wall}"
-  field = read_field(text) else panic("that isn't a field")
+  field = field_of(text)
   (spots, gap) = (field.steps.keys(), each(1, 3))
   for index, spring in spots {
     board = Board { field, spring, heading: :right }
@@ -186,7 +178,7 @@ test "a step in the middle of the tallest ones can be read, whichever has the sp
 }
 
 test "pointing at a piston lights it and its partner, and strings beads between them" {
-  game = Game(stages[each(0, 3, 17)].puzzle)
+  game = Game(puzzle_of(each("one-good-push", "the-long-way-round", "the-last-stair")))
   for spot, step in game.board().field.steps {
     frame = frame_of(Scene { ..at_rest(game), inspected: spot })
     pair = frame.spots().filter(
@@ -238,12 +230,12 @@ fn Frame.expect_picks_what_is_seen(self) {
 
 test "pointing anywhere picks what's seen there" {
   set_time_limit(5m)
-  games = games_of(each(0..stages.size))
+  games = games_of(each(campaign_ids))
   frame_of(at_rest(games[games.size / 2])).expect_picks_what_is_seen()
 }
 
 test "a step at 1 can be picked out even when the steps all round it are at 6" {
-  field = read_field("6 6 6\n6 1 6\n6 6 6") else panic("that isn't a field")
+  field = field_of("6 6 6\n6 1 6\n6 6 6")
   spring = field.steps.keys()[each(0..9)]
   scene = standing(Board { field, spring, heading: :right }, spring)
   camera = Camera.framing(scene.spots(), 600.0, 400.0)
@@ -256,7 +248,7 @@ test "a step at 1 can be picked out even when the steps all round it are at 6" {
 
 // The first puzzle's walk, in which the second step is from red at 6 onto blue at 5.
 fn first_walk_at(step: Int, beat: F64) -> Frame {
-  game = games_of(0)[1]
+  game = game_after("one-good-push", ">")
   boards = game.walks[0].boards
   stride = Stride { before: boards[step], after: boards[step + 1], beat }
   frame_of(Scene { ..standing(stride.before, game.puzzle.flag), stride })
@@ -264,8 +256,7 @@ fn first_walk_at(step: Int, beat: F64) -> Frame {
 
 test "as the spring lands on a piston, that pair lights up and no other" {
   expect first_walk_at(1, 0.2).ringed_in("rgb(255 255 255").is_empty()
-  expect first_walk_at(1, 0.65).ringed_in("rgb(255 255 255")
-    == [Spot { column: 2, row: 0 }, Spot { column: 2, row: 1 }]
+  expect first_walk_at(1, 0.65).ringed_in("rgb(255 255 255") == [at(1, 3), at(2, 3)]
 }
 
 fn Frame.number_on(self, spot: Spot) -> Text? {
@@ -274,7 +265,7 @@ fn Frame.number_on(self, spot: Spot) -> Text? {
 }
 
 test "a partner's number changes as it moves" {
-  (red, blue) = (Spot { column: 1, row: 0 }, Spot { column: 2, row: 0 })
+  (red, blue) = (at(1, 2), at(1, 3))
   expect first_walk_at(0, 1.0).number_on(red) == "6"
   expect first_walk_at(0, 1.79).number_on(red) == "1"
   expect first_walk_at(1, 0.1).number_on(blue) == "2"
@@ -282,7 +273,7 @@ test "a partner's number changes as it moves" {
 }
 
 test "in one step the spring leaves its piston, and piles up on the next" {
-  (from, to) = (Spot { column: 1, row: 1 }, Spot { column: 2, row: 1 })
+  (from, to) = (at(2, 2), at(2, 3))
   (early, late) = (first_walk_at(1, 0.01), first_walk_at(1, 0.99))
   expect early.has_coils(top_of(from, 6.0)) and not early.has_coils(top_of(to, 5.0))
   expect late.has_coils(top_of(to, 4.0)) and not late.has_coils(top_of(from, 6.0))
@@ -296,11 +287,11 @@ fn cheering(game: Game, seconds: F64) -> Frame {
 fn is_rainbow(color: Str) -> Bool { color.contains(" 100% 68% ") }
 
 test "an endless walk has a sign over the middle of its lap, which fades away" {
-  game = games_of(5)[1]
+  game = game_after("perpetual-motion", "v")
   expect game.walks[0].ending == :endless
 
-  // The lap goes round columns 0 to 2 of rows 1 and 2, whose three pairs average 3.5.
-  ends = [Spot { column: 0, row: 1 }, Spot { column: 2, row: 2 }].map(spot => top_of(spot, 3.5))
+  // The lap goes round columns 1 to 3 of rows 2 and 3, whose three pairs average 3.5.
+  ends = [at(2, 1), at(3, 3)].map(spot => top_of(spot, 3.5))
   middle = ends[0].toward(ends[1], 0.5).raised(0.9)
   sign = [-0.75, 0.0, 0.75].map(reach => middle.moved(reach, -0.23 * reach))
   (early, late) = (cheering(game, 2.0), cheering(game, 3.9))
@@ -309,7 +300,7 @@ test "an endless walk has a sign over the middle of its lap, which fades away" {
 }
 
 test "a flag is cheered with confetti, which fades away" {
-  game = games_of(0)[1]
+  game = game_after("one-good-push", ">")
   spring = top_of(game.puzzle.flag, 5.0)
   air = List.filled_by(
     900,
@@ -321,7 +312,7 @@ test "a flag is cheered with confetti, which fades away" {
 }
 
 test "a pipe of their color joins the two pistons of each pair" {
-  field = read_field("1r 2b 3g\n3 5b 4g\n2 1 6r") else panic("that isn't a field")
+  field = field_of("1r 2b 3g\n3 5b 4g\n2 1 6r")
   camera = Camera.framing(field.steps.keys(), 900.0, 700.0)
   var picture = Picture()
   with Canvas = edit picture { draw_base(Brush { camera }, field, field.steps.keys()) }
@@ -368,9 +359,9 @@ test "a draft is drawn truly, with a socket in each gap and the cursor on its sp
 }
 
 test "a puzzle looks in the workshop as it does in play, where its gaps have no sockets" {
-  stage = stages[each(0..stages.size)]
-  on_bench(copied(stage.id), at(5, 6)).expect_truth()
-  frame = frame_of(at_rest(Game(stage.puzzle)))
+  id = each(campaign_ids)
+  on_bench(copied(id), at(5, 6)).expect_truth()
+  frame = frame_of(at_rest(Game(puzzle_of(id))))
   expect not all_spots().any(spot => frame.has_socket(spot))
 }
 

@@ -1,9 +1,10 @@
+import ../rules/samples { at }
 import ./camera { Camera }
 import ./canvas { Canvas, Picture }
 
 // The colors round a lone step's top, at this distance from its middle.
 fn colors_round(step: Step, radius: F64, count: Int) -> List<Text?> {
-  (spot, camera) = (Spot { column: 0, row: 0 }, Camera { scale: 100.0 })
+  (spot, camera) = (at(1, 1), Camera { scale: 100.0 })
   var picture = Picture()
   with Canvas = edit picture { draw_step(Brush { camera }, spot, step, F64(step.height)) }
   places = outline(top_of(spot, F64(step.height)), _ => radius, points: count)
