@@ -1,11 +1,11 @@
 // Trying a draft, sharing it, and keeping the tools still. workshop.tests has the building.
 import test_tabs { BoundingBox, BrowserTab, css, role }
+import ./builder { Builder, builder_at }
 import ./commands { workshop_commands }
-import ./helpers { headline, play_out, screens, status, title }
+import ./helpers { Hand, headline, play_out, screens, status, title }
 import ./rules/code { code_of }
-import ./rules/samples { drawn, first_draft, shared_id }
+import ./rules/samples { at, drawn, first_draft, shared_id }
 import ./sharing { Copier }
-import ./workshop { Builder, Hand, builder_at }
 
 with test_tabs
 
@@ -13,7 +13,7 @@ test "a draft that can't be won is tried with 7 nudges, and its endless walk ear
   set_time_limit(2m)
   me = builder_at("/?puzzle=perpetual-motion", hand: each(Hand.all))
   me.press("Edit a copy")
-  me.use_at(3, 4, "Flag")
+  me.use_at(at(3, 4), "Flag")
   me.press("Try it")
   expect title(me.tab) == "Your Draft" and headline(me.tab) == "7 nudges left"
   expect me.tab.count(css(".medal")) == 0
@@ -30,7 +30,7 @@ test "a draft that can't be won is tried with 7 nudges, and its endless walk ear
 test "a trial with no hint to give says only that 7 nudges won't do, since 8 may" {
   me = builder_at("/?workshop")
   if each(true, false) {
-    me.use_at(2, 2, "Height 2")
+    me.use_at(at(2, 2), "Height 2")
   } else {
     eight_nudges = "0032a000q26000j5h00081f00055o00006200017300037500054200061408rm"
     me.tab.store(:local, "spring-draft", "\"{eight_nudges}\"")
@@ -61,7 +61,7 @@ test "each trial is of the latest draft, and a reload starts it over" {
   me = builder_at("/?workshop")
   me.press("Try it")
   me.tab.back()
-  me.use_at(2, 2, "Raise")
+  me.use_at(at(2, 2), "Raise")
   me.press("Try it")
   expect headline(me.tab) == "7 nudges left"
   me.tab.reload()
@@ -108,7 +108,7 @@ test "a friend gets the same field, wins it either way, and keeps their own draf
   set_time_limit(2m)
   me = builder_at("/?puzzle=doubling-back", hand: each(Hand.all))
   me.press("Edit a copy")
-  me.use_at(1, 1, "Flag")
+  me.use_at(at(1, 1), "Flag")
   expect me.verdict() == "Can be won in 3 nudges, in 2 ways."
   link = share(me)
   expect link == "/?puzzle={shared_id}"
@@ -140,8 +140,8 @@ test "a handmade field has its far stone and its own two medals" {
   set_time_limit(2m)
   me = builder_at("/?puzzle=perpetual-motion")
   me.press("Edit a copy")
-  me.use_at(1, 1, "Flag")
-  me.use_at(5, 6, "Height 3")
+  me.use_at(at(1, 1), "Flag")
+  me.use_at(at(5, 6), "Height 3")
   me.press("Point up")
   expect me.verdict() == "Can be won in 1 nudge, in 1 way. It hides an endless walk."
   tab = me.tab
@@ -160,12 +160,12 @@ test "a handmade field has its far stone and its own two medals" {
 
 test "a field with stairs is shared, and won by walking down them" {
   me = builder_at("/?workshop")
-  me.use_at(3, 2, "Height 5")
+  me.use_at(at(3, 2), "Height 5")
   me.press("Point down")
   me.press("Stairs")
   expect me.shows("{first_draft}\n. 5v\n. 4\n. 3")
-  me.use_at(5, 2, "Flag")
-  me.use_at(2, 2, "Point down")
+  me.use_at(at(5, 2), "Flag")
+  me.use_at(at(2, 2), "Point down")
   expect me.verdict() == "Can be won in 1 nudge, in 1 way."
 
   friend = builder_at(share(me), browser: "friend")
@@ -178,7 +178,7 @@ test "a field with stairs is shared, and won by walking down them" {
 test "a link stays on show until the draft changes" {
   me = builder_at("/?workshop")
   first = share(me)
-  me.go_to(2, 6)
+  me.go_to(at(2, 6))
   expect me.tab.count(css(".shared input")) == 1
   me.press("Point up")
   expect me.tab.count(css(".shared input")) == 0
@@ -210,7 +210,7 @@ test "a second press of Raise or Share lands on it too, as the link comes and go
   (hand, width, height) = each((Hand.mouse, 1280, 800), (Hand.finger, 375, 667))
   me = builder_at("/?workshop", hand: hand)
   me.tab.resize(width, height)
-  me.use_at(4, 1, "Height 2")
+  me.use_at(at(4, 1), "Height 2")
   me.press("Point right")
   me.press("Share")
   me.press_in_place("Raise", 2)
@@ -223,7 +223,7 @@ test "a second tap on Lower is refused too, when a long message has given way to
   me = builder_at("/?workshop", hand: :finger)
   me.tab.resize(360, 640)
   buttons = me.tab.bounding_boxes(css("button"))
-  me.use_at(2, 2, "Spring")
+  me.use_at(at(2, 2), "Spring")
   me.press("Point right")
   me.press_in_place("Lower", 2, below_top: me.tab.bounding_box("Lower").height / 2.0 + 5.0)
   expect status(me.tab) == "Heights run from 1 to 6."

@@ -1,7 +1,8 @@
+// What page tests share. builder.tests has more for the workshop, and rules/samples.tests has the
+// spots and the puzzles.
 import test_tabs { BrowserTab, css, open_tab, wait }
-import ./rules/campaign { stages }
 import ./rules/grid { Spot }
-import ./rules/samples { directions }
+import ./rules/samples { directions, puzzle_of }
 import ./scene/camera { Camera, Pixel, top_of }
 
 // Frames are slow to paint without a graphics card, so the tests ask for few of them.
@@ -37,24 +38,6 @@ pub fn status(tab: BrowserTab) -> Text { tab.texts(css(".report p")).join("") }
 
 pub fn headline(tab: BrowserTab) -> Text { tab.texts(css(".report h3")).join("") }
 
-// Where on the canvas the top of a step would be, at the given height. `number` is the puzzle's,
-// and `offset` and `lift` go to the right of the step's middle and above it.
-pub fn pixel_of(
-  tab: BrowserTab,
-  number: Int,
-  column: Int,
-  row: Int,
-  height: Int,
-  offset: F64 = 0.0,
-  lift: F64 = 0.0,
-) -> Pixel {
-  size = tab.bounding_box(css("canvas"))
-  camera =
-    Camera.framing(stages[number - 1].puzzle.start.field.steps.keys(), size.width, size.height)
-  middle = camera.project(top_of(Spot { column, row }, F64(height)).raised(lift))
-  Pixel { ..middle, x: middle.x + offset * camera.scale }
-}
-
 pub fn title(tab: BrowserTab) -> Text { tab.texts(css(".brief h2")).join("") }
 
 // Takes each nudge in `arrows`, such as "<v", and skips its walk.
@@ -62,5 +45,37 @@ pub fn play_out(tab: BrowserTab, arrows: Str) {
   for direction in directions(arrows) {
     tab.press(direction.name)
     tab.press("s")
+  }
+}
+
+// Where on the canvas the top of a puzzle's step would be, at the given height. `offset` and `lift`
+// go to the right of the step's middle and above it.
+pub fn pixel_of(
+  tab: BrowserTab,
+  id: Str,
+  spot: Spot,
+  height: Int,
+  offset: F64 = 0.0,
+  lift: F64 = 0.0,
+) -> Pixel {
+  size = tab.bounding_box(css("canvas"))
+  camera = Camera.framing(puzzle_of(id).start.field.steps.keys(), size.width, size.height)
+  middle = camera.project(top_of(spot, F64(height)).raised(lift))
+  Pixel { ..middle, x: middle.x + offset * camera.scale }
+}
+
+pub type Hand = mouse | finger | keys
+
+pub fn point_at(tab: BrowserTab, pixel: Pixel) { tab.point_at(css("canvas"), pixel.x, pixel.y) }
+
+// A tap with a finger, and otherwise a click. The pixel is counted from the target's top left.
+pub fn press_at(tab: BrowserTab, pixel: Pixel, hand: Hand = :mouse, target: Str = css("canvas")) {
+  if hand == :finger {
+    tab.finger_down(target, pixel.x, pixel.y)
+    tab.finger_up()
+  } else {
+    tab.point_at(target, pixel.x, pixel.y)
+    tab.pointer_down()
+    tab.pointer_up()
   }
 }

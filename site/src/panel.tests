@@ -1,15 +1,15 @@
 // "Edit a copy", and the question that it asks.
 import test_tabs { css, role, wait }
-import ./helpers { headline, play_out, screens, status, title }
-import ./rules/samples { first_draft }
-import ./workshop { Builder, Hand, builder_at }
+import ./builder { Builder, builder_at }
+import ./helpers { Hand, headline, play_out, screens, status, title }
+import ./rules/samples { at, first_draft }
 
 with test_tabs
 
 const stairs_draft = "{first_draft}\n.\n6 5 4 3 2 1"
 
 fn build_stairs(me: Builder) {
-  me.use_at(4, 1, "Height 6")
+  me.use_at(at(4, 1), "Height 6")
   me.press("Stairs")
 }
 
@@ -89,9 +89,9 @@ test "nothing is asked when the draft is the first one, or is already the open f
 
 test "a draft that has been built back into the first one counts as the first" {
   me = builder_at("/?workshop")
-  me.use_at(1, 2, "Remove")
+  me.use_at(at(1, 2), "Remove")
   me.press("Height 6")
-  me.link((1, 2), (2, 2))
+  me.link(at(1, 2), at(2, 2))
   open_puzzle(me, "Hairpin")
   me.press("Edit a copy")
   expect me.shows(hairpin)
@@ -125,7 +125,7 @@ test "Back or a reload takes the question away, and keeps the draft" {
 
 test "another tab's draft is asked about too, and Undo has its edits from during the question" {
   (me, other) = (builder_at("/?puzzle=hairpin"), builder_at("/?workshop"))
-  other.use_at(4, 1, "Height 6")
+  other.use_at(at(4, 1), "Height 6")
   me.press("Edit a copy")
   expect is_asked(me)
   other.press("Stairs")

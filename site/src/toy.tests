@@ -1,27 +1,19 @@
 import test_tabs { BrowserTab, TestColor, becomes_true, css, role, wait }
-import ./helpers { headline, open, pixel_of, play_out, status, title }
+import ./helpers { headline, open, pixel_of, play_out, point_at, press_at, status, title }
 import ./rules/game { Game }
-import ./rules/samples { campaign_ids, stage_of }
+import ./rules/samples { at, campaign_ids, stage_of }
 import ./rules/solver { winning_nudge }
 import ./scene/camera { Pixel }
 
 with test_tabs
 
-fn point_at(tab: BrowserTab, column: Int, row: Int, height: Int) {
-  pixel = pixel_of(tab, 1, column, row, height)
-  tab.point_at(css("canvas"), pixel.x, pixel.y)
-}
-
-fn click_step(tab: BrowserTab, column: Int, row: Int, height: Int) {
-  point_at(tab, column, row, height)
-  tab.pointer_down()
-  tab.pointer_up()
-}
+// The puzzle that "/" opens when nothing has been saved.
+const first_puzzle = "one-good-push"
 
 // The heights at which the canvas has the flat top of a piston of this color, near its right edge.
-fn painted_heights(tab: BrowserTab, column: Int, row: Int, color: (Int, Int, Int)) -> List<Int> {
+fn painted_heights(tab: BrowserTab, spot: Spot, color: (Int, Int, Int)) -> List<Int> {
   [1, 2, 3, 4, 5, 6].filter(
-    height => is_painted(tab, pixel_of(tab, 1, column, row, height, offset: 0.345), color)
+    height => is_painted(tab, pixel_of(tab, first_puzzle, spot, height, offset: 0.345), color)
   )
 }
 
@@ -37,19 +29,19 @@ const ink = (23, 26, 51)
 
 test "pistons are painted at their heights, before a walk and after it" {
   tab = open("/")
-  expect painted_heights(tab, 1, 1, red) == [1] and painted_heights(tab, 1, 0, red) == [6]
-  expect painted_heights(tab, 2, 1, blue) == [5] and painted_heights(tab, 2, 0, blue) == [2]
+  expect painted_heights(tab, at(2, 2), red) == [1] and painted_heights(tab, at(1, 2), red) == [6]
+  expect painted_heights(tab, at(2, 3), blue) == [5] and painted_heights(tab, at(1, 3), blue) == [2]
   tab.press("right")
   wait(5s)
-  expect painted_heights(tab, 1, 1, red) == [6] and painted_heights(tab, 1, 0, red) == [1]
-  expect painted_heights(tab, 2, 1, blue) == [4] and painted_heights(tab, 2, 0, blue) == [3]
+  expect painted_heights(tab, at(2, 2), red) == [6] and painted_heights(tab, at(1, 2), red) == [1]
+  expect painted_heights(tab, at(2, 3), blue) == [4] and painted_heights(tab, at(1, 3), blue) == [3]
 }
 
 test "pointing at a step says what it is, and where its partner is" {
   tab = open("/")
-  point_at(tab, 2, 1, 5)
+  point_at(tab, pixel_of(tab, first_puzzle, at(2, 3), 5))
   expect tab.texts(css(".caption")) == ["This blue piston at 5 has its partner at 2."]
-  point_at(tab, 5, 1, 5)
+  point_at(tab, pixel_of(tab, first_puzzle, at(2, 6), 5))
   expect tab.texts(css(".caption")) == ["This stone at 5 never moves."]
   tab.hover("Nudge up")
   expect tab.count(css(".caption")) == 0
@@ -57,20 +49,18 @@ test "pointing at a step says what it is, and where its partner is" {
 
 test "clicking the next step nudges the spring, and clicking a far one doesn't" {
   tab = open("/")
-  click_step(tab, 4, 1, 1)
+  press_at(tab, pixel_of(tab, first_puzzle, at(2, 5), 1))
   expect headline(tab) == "1 nudge left"
-  click_step(tab, 1, 1, 1)
+  press_at(tab, pixel_of(tab, first_puzzle, at(2, 2), 1))
   expect headline(tab) == "0 nudges left" and status(tab) == "Down it goes…"
 }
 
 test "a finger's tap shows a partner until the next tap" {
   tab = open("/")
-  pixel = pixel_of(tab, 1, 3, 0, 4)
-  tab.finger_down(css("canvas"), pixel.x, pixel.y)
-  tab.finger_up()
+  pixel = pixel_of(tab, first_puzzle, at(1, 4), 4)
+  press_at(tab, pixel, hand: :finger)
   expect tab.texts(css(".caption")) == ["This green piston at 4 has its partner at 3."]
-  tab.finger_down(css("canvas"), 5.0, 5.0)
-  tab.finger_up()
+  press_at(tab, Pixel { x: 5.0, y: 5.0 }, hand: :finger)
   expect tab.count(css(".caption")) == 0
 }
 
@@ -82,10 +72,8 @@ test "a screen reader is told the whole board" {
 
 test "clicking the arrow between the spring and a step nudges it too" {
   tab = open("/")
-  arrow = pixel_of(tab, 1, 1, 1, 1, offset: -0.5)
-  tab.point_at(css("canvas"), arrow.x, arrow.y)
-  tab.pointer_down()
-  tab.pointer_up()
+  arrow = pixel_of(tab, first_puzzle, at(2, 2), 1, offset: -0.5)
+  press_at(tab, arrow)
   expect status(tab) == "Down it goes…"
 }
 
@@ -124,10 +112,10 @@ fn columns_with(
   offset: F64,
   lift: F64,
 ) -> List<Int> {
-  [0, 1, 2, 3, 4, 5].filter(
+  [1, 2, 3, 4, 5, 6].filter(
     column => is_painted(
       tab,
-      pixel_of(tab, 1, column, 1, heights[column], offset: offset, lift: lift),
+      pixel_of(tab, first_puzzle, at(2, column), heights[column - 1], offset: offset, lift: lift),
       color,
     )
   )
@@ -136,11 +124,11 @@ fn columns_with(
 test "the spring is painted on its own step, and the flag's step has a golden ring" {
   tab = open("/")
   before = [2, 1, 5, 3, 1, 5]
-  expect columns_with(tab, ink, before, 0.16, 0.42) == [0]
-  expect columns_with(tab, gold, before, 0.41, 0.0) == [5]
+  expect columns_with(tab, ink, before, 0.16, 0.42) == [1]
+  expect columns_with(tab, gold, before, 0.41, 0.0) == [6]
   play_out(tab, ">")
   wait(5s)
-  expect columns_with(tab, ink, [2, 6, 4, 2, 6, 5], 0.16, 0.42) == [5]
+  expect columns_with(tab, ink, [2, 6, 4, 2, 6, 5], 0.16, 0.42) == [6]
 }
 
 // scene.tests reads whole frames. The tests below see that the page asks for the right one, and
@@ -148,10 +136,10 @@ test "the spring is painted on its own step, and the flag's step has a golden ri
 const white = (255, 255, 255)
 
 // Where there's ink in a grid over the number on a step of the first puzzle.
-fn inked(tab: BrowserTab, column: Int, row: Int, height: Int) -> List<Bool> {
+fn inked(tab: BrowserTab, spot: Spot, height: Int) -> List<Bool> {
   List.filled_by(35, i => {
     (offset, lift) = (0.03 * F64(i % 5 - 2), 0.042 * F64(i / 5 - 3))
-    pixel = pixel_of(tab, 1, column, row, height, offset: offset, lift: lift)
+    pixel = pixel_of(tab, first_puzzle, spot, height, offset: offset, lift: lift)
     tab.color_at(css("canvas"), pixel.x, pixel.y).r < 128
   })
 }
@@ -164,8 +152,8 @@ fn differences(a: [Bool], b: [Bool]) -> Int {
 test "steps of one height have the same digit painted on them, and others don't" {
   set_time_limit(2m)
   tab = open("/")
-  (one, other_one) = (inked(tab, 1, 1, 1), inked(tab, 4, 1, 1))
-  (six, other_six) = (inked(tab, 1, 0, 6), inked(tab, 4, 0, 6))
+  (one, other_one) = (inked(tab, at(2, 2), 1), inked(tab, at(2, 5), 1))
+  (six, other_six) = (inked(tab, at(1, 2), 6), inked(tab, at(1, 5), 6))
   expect differences(one, other_one) < differences(one, six)
   expect differences(six, other_six) < differences(one, six)
   expect differences(one, six) >= 10
@@ -175,8 +163,8 @@ test "steps of one height have the same digit painted on them, and others don't"
 test "the ways that are open have a golden button, except during a walk" {
   tab = open("/?puzzle=three-ways-down")
 
-  // The spring is on a 3 at column 2 of row 1, and the button is halfway to the 2 on its left.
-  button = pixel_of(tab, 2, 2, 1, 3, offset: -0.46, lift: -0.08)
+  // The spring is on a 3 in row 2, column 3, and the button is halfway to the 2 on its left.
+  button = pixel_of(tab, "three-ways-down", at(2, 3), 3, offset: -0.46, lift: -0.08)
   expect is_painted(tab, button, gold)
   tab.press("up")
   wait(200ms)
@@ -185,10 +173,12 @@ test "the ways that are open have a golden button, except during a walk" {
 
 test "pointing at a piston puts a white ring round it and its partner" {
   tab = open("/")
-  (pointed, partner) =
-    (pixel_of(tab, 1, 4, 1, 1, offset: 0.41), pixel_of(tab, 1, 4, 0, 6, offset: 0.41))
+  (pointed, partner) = (
+    pixel_of(tab, first_puzzle, at(2, 5), 1, offset: 0.41),
+    pixel_of(tab, first_puzzle, at(1, 5), 6, offset: 0.41),
+  )
   expect not is_painted(tab, pointed, white) and not is_painted(tab, partner, white)
-  point_at(tab, 4, 1, 1)
+  point_at(tab, pixel_of(tab, first_puzzle, at(2, 5), 1))
   wait(400ms)
   expect is_painted(tab, pointed, white) and is_painted(tab, partner, white)
 }
@@ -204,20 +194,25 @@ test "for someone who has asked for less motion, a flag isn't cheered with confe
   expect headline(tab) == "You reached the flag!" and (air_round_flag(tab) == cheering) == is_calm
 }
 
-// A sample of the colors to the right of the second puzzle's flag, which is clear of its cloth.
+// A sample of the colors to the right of Three Ways Down's flag, which is clear of its cloth.
 fn air_round_flag(tab: BrowserTab) -> List<TestColor> {
   List.filled_by(60, i => {
-    pixel = pixel_of(tab, 2, 0, 2, 5, offset: 0.3 + 0.1 * F64(i % 10), lift: 0.2 * F64(i / 10))
+    pixel = pixel_of(
+      tab,
+      "three-ways-down",
+      at(3, 1),
+      5,
+      offset: 0.3 + 0.1 * F64(i % 10),
+      lift: 0.2 * F64(i / 10),
+    )
     tab.color_at(css("canvas"), pixel.x, pixel.y)
   })
 }
 
 test "clicking the flag doesn't nudge the spring onto the step behind it" {
   tab = open("/?puzzle=switchback")
-  cloth = pixel_of(tab, 14, 4, 3, 5, offset: 0.05, lift: 0.8)
-  tab.point_at(css("canvas"), cloth.x, cloth.y)
-  tab.pointer_down()
-  tab.pointer_up()
+  cloth = pixel_of(tab, "switchback", at(4, 5), 5, offset: 0.05, lift: 0.8)
+  press_at(tab, cloth)
   expect headline(tab) == "5 nudges left"
   expect tab.texts(css(".caption")) == ["This stone at 5 never moves."]
 }
@@ -225,16 +220,16 @@ test "clicking the flag doesn't nudge the spring onto the step behind it" {
 test "pointing at the spring names its own step, and not the one behind it" {
   tab = open("/?puzzle=perpetual-motion")
   play_out(tab, "v")
-  top = pixel_of(tab, 6, 2, 1, 6, offset: 0.13, lift: 0.57)
-  tab.point_at(css("canvas"), top.x, top.y)
+  top = pixel_of(tab, "perpetual-motion", at(2, 3), 6, offset: 0.13, lift: 0.57)
+  point_at(tab, top)
   expect tab.texts(css(".caption"))
     == ["This green piston at 6 that points down has its partner at 1."]
 }
 
 test "a caption doesn't follow the player into the next puzzle" {
   tab = open("/?puzzle=perpetual-motion")
-  stone = pixel_of(tab, 6, 0, 0, 5)
-  tab.point_at(css("canvas"), stone.x, stone.y)
+  stone = pixel_of(tab, "perpetual-motion", at(1, 1), 5)
+  point_at(tab, stone)
   expect tab.texts(css(".caption")) == ["This stone at 5 never moves."]
   tab.press("n")
   expect tab.texts(css(".caption")) == []
@@ -244,13 +239,8 @@ test "a caption doesn't follow the player into the next puzzle" {
 test "a puzzle opens with no step picked, however it's reached" {
   tab = open("/")
   tab.press("n")
-  step = pixel_of(tab, 2, 0, 1, 1)
-  if each(false, true) {
-    tab.finger_down(css("canvas"), step.x, step.y)
-    tab.finger_up()
-  } else {
-    tab.point_at(css("canvas"), step.x, step.y)
-  }
+  step = pixel_of(tab, "three-ways-down", at(2, 1), 1)
+  if each(false, true) { press_at(tab, step, hand: :finger) } else { point_at(tab, step) }
 
   expect tab.texts(css(".caption")) == ["This blue piston at 1 has its partner at 6."]
   match each(0, 1, 2) {

@@ -1,144 +1,11 @@
-import test_tabs { BrowserTab, css, open_blank_tab, role, wait }
-import ./helpers { headline, open, pixel_of, play_out, status, title }
+import test_tabs { css, role, wait }
+import ./builder { Builder, builder_at, shows }
+import ./helpers { Hand, headline, open, pixel_of, play_out, press_at, status, title }
 import ./rules/draft { all_spots }
 import ./rules/samples { at, copied, drawn, first_draft }
-import ./scene/camera { Camera, floor_at, top_of }
+import ./scene/camera { Camera, top_of }
 
 with test_tabs
-
-// Someone at the workshop, who uses only one of these.
-pub type Hand = mouse | finger | keys
-pub data Builder { tab: BrowserTab, hand: Hand }
-
-pub fn builder_at(address: Str, hand: Hand = :keys, browser: Str = "tab") -> Builder {
-  tab = open_blank_tab(browser: browser)
-  if hand == :finger { tab.add_touch_screen() }
-  tab.resize(if hand == :finger { 375 } else { 800 }, 720)
-  tab.set_frame_rate(1)
-  tab.visit(address)
-  Builder { tab, hand }
-}
-
-table key_for(label: Str) -> Str {
-  "Height 1"             => "1"
-  "Height 2"             => "2"
-  "Height 3"             => "3"
-  "Height 4"             => "4"
-  "Height 5"             => "5"
-  "Height 6"             => "6"
-  "Lower"                => "-"
-  "Raise"                => "+"
-  "Stairs"               => "d"
-  "Point up"             => "shift+up"
-  "Point right"          => "shift+right"
-  "Point down"           => "shift+down"
-  "Point left"           => "shift+left"
-  "No arrow"             => "n"
-  "Add"                  => "a"
-  "Remove"               => "x"
-  "Link"                 => "l"
-  "Unlink"               => "u"
-  "Spring"               => "s"
-  "Flag"                 => "f"
-  "Undo"                 => "z"
-  "Try it"               => "t"
-  "Share"                => "c"
-  "Back to the workshop" => "w"
-  else                   => ""
-}
-
-// Presses the button with this label, or its key.
-pub fn Builder.press(self, label: Str) {
-  match @hand {
-    :mouse => @tab.click(label)
-    :finger => @tab.tap(label)
-    :keys if key_for(label).is_empty() => @tab.press_in(label, "enter")
-    :keys => @tab.press(key_for(label))
-  }
-}
-
-// Presses twice or more in one place, a second apart, whatever has come to be there. The place is
-// in the middle of the button, or `below_top` pixels down it.
-pub fn Builder.press_in_place(self, label: Str, times: Int, below_top: F64? = none) {
-  button = @tab.bounding_box(label)
-  (x, y) = (button.x + button.width / 2.0, button.y + (below_top else button.height / 2.0))
-  for _ in 0..times {
-    front = if @tab.is_visible(role(:dialog)) { role(:dialog) } else { css("html") }
-    corner = @tab.bounding_box(front)
-    @press_point(front, x - corner.x, y - corner.y)
-    wait(1s)
-  }
-}
-
-pub fn Builder.press_point(self, target: Str, x: F64, y: F64) {
-  if @hand == :finger {
-    @tab.finger_down(target, x, y)
-    @tab.finger_up()
-  } else {
-    @tab.point_at(target, x, y)
-    @tab.pointer_down()
-    @tab.pointer_up()
-  }
-}
-
-pub fn Builder.go_to(self, row: Int, column: Int) {
-  if @hand == :keys {
-    [from_row, from_column, ..] = digits_in(@cursor_status()) else panic("it names no spot")
-    for _ in 0..(row - from_row).abs() {
-      @tab.press(if row < from_row { "up" } else { "down" })
-    }
-
-    for _ in 0..(column - from_column).abs() {
-      @tab.press(if column < from_column { "left" } else { "right" })
-    }
-
-    return
-  }
-
-  spot = at(row, column)
-  saved_code = @tab.stored(:local, "spring-draft")?.replace("\"", "") else ""
-  step = (read_code(saved_code) else copied("one-good-push")).step_at(spot)
-  size = @tab.bounding_box(css("canvas"))
-  pixel = Camera.framing(all_spots(), size.width, size.height)
-    .project(step.map(it => top_of(spot, F64(it.height))) else floor_at(spot))
-  @press_point(css("canvas"), pixel.x, pixel.y)
-}
-
-// Any arrow key puts the cursor's place back on show.
-fn Builder.cursor_status(self) -> Text {
-  if not status(@tab).starts_with("In row") { @tab.press("up") }
-  status(@tab)
-}
-
-fn digits_in(text: Str) -> List<Int> {
-  text.bytes.filter(byte => byte.is_digit()).map(byte => Int(byte) - '0')
-}
-
-pub fn Builder.use_at(self, row: Int, column: Int, label: Str) {
-  @go_to(row, column)
-  @press(label)
-}
-
-// A click or a tap on the second stone is enough.
-pub fn Builder.link(self, first: (Int, Int), second: (Int, Int)) {
-  @use_at(first.0, first.1, "Link")
-  @go_to(second.0, second.1)
-  if @hand == :keys { @press("Link") }
-}
-
-pub fn Builder.verdict(self) -> Text { @tab.texts(css(".verdict")).join("") }
-
-pub fn Builder.shows(self, field: Str) -> Bool { shows(@tab, drawn(field)) }
-
-// Whether the canvas is described as having just these steps, in whatever order.
-pub fn shows(tab: BrowserTab, expected: Draft) -> Bool {
-  sentences(tab.name_of(css("canvas")))
-    == sentences(commentary.describe_board(expected.board(), expected.flag))
-}
-
-fn sentences(text: Str) -> List<Text> {
-  text.split('.').list().map(part => Text(part.trim())).sorted()
-}
 
 test "the list of puzzles opens the first draft at its own address, and Back leaves it" {
   tab = open("/")
@@ -164,14 +31,14 @@ test "heights change with their partners, the verdict follows, and a reload keep
   set_time_limit(2m)
   me = builder_at("/?workshop", hand: each(Hand.all))
   expect me.verdict() == "Can be won in 1 nudge, in 1 way."
-  me.use_at(2, 2, "Raise")
+  me.use_at(at(2, 2), "Raise")
   expect me.shows(". 5r 2b 4g 6y .\n2S 2r 5b 3g 1y 5F")
   expect me.verdict() == "The flag can't be reached in 7 nudges."
   me.press("Undo")
   expect me.shows(first_draft) and me.verdict() == "Can be won in 1 nudge, in 1 way."
   me.press("Lower")
   expect me.shows(first_draft) and status(me.tab) == "Heights run from 1 to 6."
-  me.use_at(2, 6, "Height 2")
+  me.use_at(at(2, 6), "Height 2")
   expect me.verdict() == "The flag has to begin higher than the spring."
   me.tab.press("t")
   expect me.tab.is_disabled("Try it") and title(me.tab) == "Workshop"
@@ -183,29 +50,29 @@ test "heights change with their partners, the verdict follows, and a reload keep
 test "a pair is broken and made again, and each refused edit says why" {
   set_time_limit(2m)
   me = builder_at("/?workshop", hand: each(Hand.all))
-  me.use_at(1, 2, "Remove")
+  me.use_at(at(1, 2), "Remove")
   expect me.shows(". . 2b 4g 6y .\n2S 1 5b 3g 1y 5F")
   expect me.verdict() == "The flag can't be reached in 7 nudges."
-  me.use_at(3, 1, "Height 4")
+  me.use_at(at(3, 1), "Height 4")
   expect me.shows(". . 2b 4g 6y .\n2S 1 5b 3g 1y 5F\n4")
-  me.link((2, 2), (3, 1))
+  me.link(at(2, 2), at(3, 1))
   built = ". . 2b 4g 6y .\n2S 1r 5b 3g 1y 5F\n6r"
   expect me.shows(built) and me.verdict() == "Can be won in 1 nudge, in 1 way."
 
-  for (row, column, label, reason) in [
-    (2, 1, "Remove", "The spring is on that step, so move the spring first."),
-    (2, 6, "Remove", "The flag is on that step, so move the flag first."),
-    (2, 1, "Flag", "The spring is on that step, so move the spring first."),
-    (1, 1, "Spring", "That spot is a gap. Add a stone there first."),
-    (2, 1, "Add", "There's already a step there."),
-    (2, 1, "Unlink", "That's a stone, so it has no link."),
-    (2, 3, "Link", "That's already a piston, and only stones can be linked."),
+  for (spot, label, reason) in [
+    (at(2, 1), "Remove", "The spring is on that step, so move the spring first."),
+    (at(2, 6), "Remove", "The flag is on that step, so move the flag first."),
+    (at(2, 1), "Flag", "The spring is on that step, so move the spring first."),
+    (at(1, 1), "Spring", "That spot is a gap. Add a stone there first."),
+    (at(2, 1), "Add", "There's already a step there."),
+    (at(2, 1), "Unlink", "That's a stone, so it has no link."),
+    (at(2, 3), "Link", "That's already a piston, and only stones can be linked."),
   ] {
-    me.use_at(row, column, label)
+    me.use_at(spot, label)
     expect status(me.tab) == reason and me.shows(built)
   }
 
-  me.link((2, 1), (2, 3))
+  me.link(at(2, 1), at(2, 3))
   expect status(me.tab) == "That's already a piston, and only stones can be linked."
   expect me.shows(built)
 
@@ -217,9 +84,9 @@ test "a pair is broken and made again, and each refused edit says why" {
 test "every other tool works too, however it's pressed" {
   set_time_limit(2m)
   me = builder_at("/?workshop", hand: each(Hand.all))
-  me.use_at(2, 3, "Unlink")
+  me.use_at(at(2, 3), "Unlink")
   me.press("Spring")
-  me.use_at(5, 6, "Add")
+  me.use_at(at(5, 6), "Add")
   me.press("Flag")
   for (label, step) in [
     ("Lower", "2"),
@@ -243,7 +110,7 @@ test "every other tool works too, however it's pressed" {
 test "a flight of stairs is one edit, which is judged, undone and saved" {
   set_time_limit(2m)
   me = builder_at("/?workshop", hand: each(Hand.all))
-  me.use_at(4, 1, "Height 6")
+  me.use_at(at(4, 1), "Height 6")
   me.press("Stairs")
   expect me.shows("{first_draft}\n.\n6 5 4 3 2 1")
   expect status(me.tab) == "In row 4, column 1, stone at 6."
@@ -257,10 +124,10 @@ test "a flight of stairs is one edit, which is judged, undone and saved" {
 
 test "stairs end at 1 or at the edge, and those already in place leave nothing to undo" {
   me = builder_at("/?workshop")
-  me.use_at(5, 2, "Height 3")
+  me.use_at(at(5, 2), "Height 3")
   me.press("Stairs")
   expect me.shows("{first_draft}\n.\n.\n. 3 2 1 .")
-  me.use_at(3, 5, "Height 6")
+  me.use_at(at(3, 5), "Height 6")
   me.press("Stairs")
   expect me.shows("{first_draft}\n. . . . 6 5\n.\n. 3 2 1")
   me.press("Stairs")
@@ -270,7 +137,7 @@ test "stairs end at 1 or at the edge, and those already in place leave nothing t
 
 test "stairs move the partners of their pistons, and one Undo moves them all back" {
   me = builder_at("/?workshop")
-  me.use_at(2, 3, "Stairs")
+  me.use_at(at(2, 3), "Stairs")
   expect me.shows(". 6r 2b 3g 4y .\n2S 1r 5b 4g 3y 2F")
   expect me.verdict() == "The flag has to begin higher than the spring."
   me.press("Undo")
@@ -279,7 +146,7 @@ test "stairs move the partners of their pistons, and one Undo moves them all bac
 
 test "stairs follow the first step's arrow, and pass under the spring" {
   me = builder_at("/?workshop")
-  me.use_at(5, 1, "Height 6")
+  me.use_at(at(5, 1), "Height 6")
   me.press("Point up")
   me.press("Stairs")
   expect me.shows("2 6r 2b 4g 6y .\n3S 1r 5b 3g 1y 5F\n4\n5\n6^")
@@ -289,26 +156,26 @@ test "stairs follow the first step's arrow, and pass under the spring" {
 test "stairs in a copy of The Last Stair run straight past an arrow, and stop at 1" {
   me = builder_at("/?puzzle=the-last-stair")
   me.press("Edit a copy")
-  me.use_at(5, 5, "Stairs")
+  me.use_at(at(5, 5), "Stairs")
   expect me.shows("3p 4F 2 3 2\n4 5 5c 5y 1\n3o 6b 2r 2y 6m\n1b 6g 5r 1m 5v\n4o> 1g 2c^ 3S 4p<")
 }
 
 test "stairs that are refused say why, and leave nothing to undo" {
   set_time_limit(2m)
   me = builder_at("/?workshop", hand: each(Hand.all))
-  for (row, column, reason) in [
-    (1, 1, "That spot is a gap. Add a stone there first."),
-    (2, 2, "That step is at 1, so stairs can't go down from it."),
-    (2, 6, "The next spot is over the edge, so there's no room for stairs."),
+  for (spot, reason) in [
+    (at(1, 1), "That spot is a gap. Add a stone there first."),
+    (at(2, 2), "That step is at 1, so stairs can't go down from it."),
+    (at(2, 6), "The next spot is over the edge, so there's no room for stairs."),
   ] {
-    me.use_at(row, column, "Stairs")
+    me.use_at(spot, "Stairs")
     expect status(me.tab) == reason and me.shows(first_draft) and me.tab.is_disabled("Undo")
   }
 }
 
 test "stairs across a pair are refused whole, until it's unlinked or would add up to 7" {
   me = builder_at("/?workshop")
-  me.use_at(1, 2, "Point down")
+  me.use_at(at(1, 2), "Point down")
   me.press("Stairs")
   expect status(me.tab) == "A pair on those stairs wouldn't add up to 7, so unlink it first."
   expect me.shows(". 6rv 2b 4g 6y .\n2S 1r 5b 3g 1y 5F")
@@ -323,7 +190,7 @@ test "stairs across a pair are refused whole, until it's unlinked or would add u
 
 test "a flight that's laid in one tab is one step in the other's Undo" {
   (first, second) = (builder_at("/?workshop"), builder_at("/?workshop"))
-  first.use_at(2, 3, "Stairs")
+  first.use_at(at(2, 3), "Stairs")
   expect second.shows(". 6r 2b 3g 4y .\n2S 1r 5b 4g 3y 2F")
   second.press("Undo")
   expect first.shows(first_draft) and second.tab.is_disabled("Undo")
@@ -341,7 +208,7 @@ test "the cursor says what's under it, follows a held key, and stops at the edge
 
 test "+ raises a step with Shift or without it, and Delete removes one" {
   me = builder_at("/?workshop")
-  me.go_to(1, 3)
+  me.go_to(at(1, 3))
   me.tab.press("+")
   me.tab.key_down("+")
   me.tab.key_up("+")
@@ -357,14 +224,14 @@ test "a link that's given up links nothing" {
   expect status(me.tab).ends_with("Now choose the stone to link it to.")
   me.tab.press(each("escape", "l", "z", "2"))
   expect me.tab.attribute("Link", "aria-pressed") == "false"
-  Builder { ..me, hand: :mouse }.go_to(2, 6)
+  Builder { ..me, hand: :mouse }.go_to(at(2, 6))
   expect me.shows(first_draft) and me.tab.is_disabled("Undo")
 }
 
 test "two tabs share the one draft, and Undo goes back through the edits of both" {
   (first, second) = (builder_at("/?workshop"), builder_at("/?workshop"))
-  first.use_at(2, 1, "Height 3")
-  second.use_at(2, 6, "Height 6")
+  first.use_at(at(2, 1), "Height 3")
+  second.use_at(at(2, 6), "Height 6")
   expect first.shows(". 6r 2b 4g 6y .\n3S 1r 5b 3g 1y 6F")
   first.press("Undo")
   expect second.shows(". 6r 2b 4g 6y .\n3S 1r 5b 3g 1y 5F")
@@ -386,7 +253,7 @@ test "a draft that can't be read gives way to the first, and one that can't be s
 
 test "the real canvas shows the draft as it's changed, and the cursor" {
   me = builder_at("/?workshop")
-  me.use_at(4, 4, "Height 5")
+  me.use_at(at(4, 4), "Height 5")
   wait(2s)
   size = me.tab.bounding_box(css("canvas"))
   (camera, top) = (Camera.framing(all_spots(), size.width, size.height), top_of(at(4, 4), 5.0))
@@ -424,18 +291,18 @@ test "a copy of The Last Stair has no color to spare, and Undo goes back to befo
   stair = copied("the-last-stair")
   me.press("Edit a copy")
   expect me.tab.address() == "/?workshop" and me.verdict() == "Can be won in 7 nudges, in 1 way."
-  me.link((1, 4), (1, 3))
+  me.link(at(1, 4), at(1, 3))
   expect status(me.tab) == "All eight colors are in use, so unlink a pair first."
   expect shows(me.tab, stair)
 
-  me.use_at(3, 3, "Unlink")
+  me.use_at(at(3, 3), "Unlink")
   lower_rows = "4 5 6c 5y 1\n3o 6b 2 2y 6m\n1b 4g 5 1m 5v\n4o> 3g 1c^ 2S 4p<"
   expect me.shows("3p 4F 2 3 2\n{lower_rows}")
-  me.link((1, 4), (1, 3))
+  me.link(at(1, 4), at(1, 3))
   expect me.shows("3p 4F 4r 3r 2\n{lower_rows}")
 
   for _ in 0..2 { me.press("Undo") }
-  me.use_at(3, 4, "Spring")
+  me.use_at(at(3, 4), "Spring")
   expect me.verdict() == "The flag can't be reached in 7 nudges."
   for _ in 0..2 { me.press("Undo") }
   expect me.shows(first_draft)
@@ -447,9 +314,9 @@ test "a copy is of the starting field, and its endless walk depends on where the
   me.press("Edit a copy")
   expect me.shows("5 1y 2S 1\n4m> 2r 1gv 5F\n6g^ 3m 5r< 6y")
   expect me.verdict() == "Can be won in 2 nudges, in 1 way. It hides an endless walk."
-  me.use_at(2, 1, "Flag")
+  me.use_at(at(2, 1), "Flag")
   expect me.verdict() == "Can be won in 1 nudge, in 1 way."
-  me.use_at(3, 4, "Flag")
+  me.use_at(at(3, 4), "Flag")
   expect me.verdict() == "The flag can't be reached in 7 nudges. It hides an endless walk."
   me.tab.press("c")
   expect me.tab.is_disabled("Share") and me.tab.copied() is none
@@ -489,9 +356,7 @@ test "Undo still goes back after a puzzle has been played, and a puzzle's keys e
 
 test "a step that was tapped isn't still picked after a visit to the workshop" {
   me = builder_at("/", hand: :finger)
-  pixel = pixel_of(me.tab, 1, 3, 0, 4)
-  me.tab.finger_down(css("canvas"), pixel.x, pixel.y)
-  me.tab.finger_up()
+  press_at(me.tab, pixel_of(me.tab, "one-good-push", at(1, 4), 4), hand: :finger)
   expect me.tab.count(css(".caption")) == 1
   me.press("Edit a copy")
   me.tab.back()
