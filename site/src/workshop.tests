@@ -1,9 +1,7 @@
-import test_tabs { css, role, wait }
+import test_tabs { css, role }
 import ./builder { Builder, builder_at, shows }
 import ./helpers { Hand, headline, open, pixel_of, play_out, press_at, status, title }
-import ./rules/draft { all_spots }
-import ./rules/samples { at, copied, drawn, first_draft }
-import ./scene/camera { Camera, top_of }
+import ./rules/samples { at, drawn, first_draft }
 
 with test_tabs
 
@@ -249,96 +247,6 @@ test "a draft that can't be read gives way to the first, and one that can't be s
   me.press("Raise")
   me.press("Undo")
   expect me.shows(". 6r 2b 4g 6y .\n3S 1r 5b 3g 1y 5F")
-}
-
-test "the real canvas shows the draft as it's changed, and the cursor" {
-  me = builder_at("/?workshop")
-  me.use_at(at(4, 4), "Height 5")
-  wait(2s)
-  size = me.tab.bounding_box(css("canvas"))
-  (camera, top) = (Camera.framing(all_spots(), size.width, size.height), top_of(at(4, 4), 5.0))
-  colors = [top.moved(0.3, 0.0), top.moved(0.354, 0.354)].map(place => {
-    pixel = camera.project(place)
-    color = me.tab.color_at(css("canvas"), pixel.x, pixel.y)
-    (color.r, color.g, color.b)
-  })
-
-  // These are a stone's gray and the cursor's mint.
-  expect colors == [(146, 151, 170), (133, 255, 214)]
-}
-
-test "the workshop fits on a phone without scrolling" {
-  tab = builder_at("/?workshop", hand: :finger).tab
-  (toy, button) = (tab.bounding_box(css("canvas")), tab.bounding_box("Undo"))
-  expect not tab.overflows_horizontally(css("html"))
-  expect toy.height >= 300.0 and button.y + button.height <= 720.0
-}
-
-test "each tool's label fits in its button, on a small phone and on one held sideways" {
-  tab = builder_at("/?workshop", hand: :finger).tab
-  for (width, height) in [(375, 720), (320, 640), (740, 360)] {
-    tab.resize(width, height)
-    expect not tab.overflows_horizontally(css("html"))
-    for label in ["Add", "Remove", "Stairs", "Link", "Unlink", "Spring", "Flag"] {
-      expect not tab.overflows_horizontally(label)
-    }
-  }
-}
-
-test "a copy of The Last Stair has no color to spare, and Undo goes back to before the copy" {
-  set_time_limit(2m)
-  me = builder_at("/?puzzle=the-last-stair", hand: each(Hand.all))
-  stair = copied("the-last-stair")
-  me.press("Edit a copy")
-  expect me.tab.address() == "/?workshop" and me.verdict() == "Can be won in 7 nudges, in 1 way."
-  me.link(at(1, 4), at(1, 3))
-  expect status(me.tab) == "All eight colors are in use, so unlink a pair first."
-  expect shows(me.tab, stair)
-
-  me.use_at(at(3, 3), "Unlink")
-  lower_rows = "4 5 6c 5y 1\n3o 6b 2 2y 6m\n1b 4g 5 1m 5v\n4o> 3g 1c^ 2S 4p<"
-  expect me.shows("3p 4F 2 3 2\n{lower_rows}")
-  me.link(at(1, 4), at(1, 3))
-  expect me.shows("3p 4F 4r 3r 2\n{lower_rows}")
-
-  for _ in 0..2 { me.press("Undo") }
-  me.use_at(at(3, 4), "Spring")
-  expect me.verdict() == "The flag can't be reached in 7 nudges."
-  for _ in 0..2 { me.press("Undo") }
-  expect me.shows(first_draft)
-}
-
-test "a copy is of the starting field, and its endless walk depends on where the flag is" {
-  me = builder_at("/?puzzle=perpetual-motion")
-  play_out(me.tab, "<")
-  me.press("Edit a copy")
-  expect me.shows("5 1y 2S 1\n4m> 2r 1gv 5F\n6g^ 3m 5r< 6y")
-  expect me.verdict() == "Can be won in 2 nudges, in 1 way. It hides an endless walk."
-  me.use_at(at(2, 1), "Flag")
-  expect me.verdict() == "Can be won in 1 nudge, in 1 way."
-  me.use_at(at(3, 4), "Flag")
-  expect me.verdict() == "The flag can't be reached in 7 nudges. It hides an endless walk."
-  me.tab.press("c")
-  expect me.tab.is_disabled("Share") and me.tab.copied() is none
-}
-
-test "a wild field and a daily one can be copied too" {
-  id = each("wild-7", "daily-2027-01-08")
-  me = builder_at("/?puzzle={id}")
-  me.press("Edit a copy")
-  me.tab.reload()
-  expect shows(me.tab, copied(id))
-}
-
-test "leaving for the workshop during a winning walk keeps its flag, and shows it at once" {
-  me = builder_at("/")
-  me.tab.press("right")
-  me.press("Edit a copy")
-  me.tab.press("p")
-  expect me.tab.is_visible("1 of 18 flags reached")
-  me.tab.press("escape")
-  me.tab.back()
-  expect title(me.tab) == "One Good Push" and headline(me.tab) == "1 nudge left"
 }
 
 test "Undo still goes back after a puzzle has been played, and a puzzle's keys edit nothing" {

@@ -1,8 +1,8 @@
 // "Edit a copy", and the question that it asks.
-import test_tabs { css, role, wait }
-import ./builder { Builder, builder_at }
+import test_tabs { css, role }
+import ./builder { Builder, builder_at, shows }
 import ./helpers { Hand, headline, play_out, screens, status, title }
-import ./rules/samples { at, first_draft }
+import ./rules/samples { at, copied, first_draft }
 
 with test_tabs
 
@@ -133,4 +133,60 @@ test "another tab's draft is asked about too, and Undo has its edits from during
   expect other.shows(hairpin)
   me.press("Undo")
   expect other.shows(stairs_draft)
+}
+
+test "a copy of The Last Stair has no color to spare, and Undo goes back to before the copy" {
+  set_time_limit(2m)
+  me = builder_at("/?puzzle=the-last-stair", hand: each(Hand.all))
+  stair = copied("the-last-stair")
+  me.press("Edit a copy")
+  expect me.tab.address() == "/?workshop" and me.verdict() == "Can be won in 7 nudges, in 1 way."
+  me.link(at(1, 4), at(1, 3))
+  expect status(me.tab) == "All eight colors are in use, so unlink a pair first."
+  expect shows(me.tab, stair)
+
+  me.use_at(at(3, 3), "Unlink")
+  lower_rows = "4 5 6c 5y 1\n3o 6b 2 2y 6m\n1b 4g 5 1m 5v\n4o> 3g 1c^ 2S 4p<"
+  expect me.shows("3p 4F 2 3 2\n{lower_rows}")
+  me.link(at(1, 4), at(1, 3))
+  expect me.shows("3p 4F 4r 3r 2\n{lower_rows}")
+
+  for _ in 0..2 { me.press("Undo") }
+  me.use_at(at(3, 4), "Spring")
+  expect me.verdict() == "The flag can't be reached in 7 nudges."
+  for _ in 0..2 { me.press("Undo") }
+  expect me.shows(first_draft)
+}
+
+test "a copy is of the starting field, and its endless walk depends on where the flag is" {
+  me = builder_at("/?puzzle=perpetual-motion")
+  play_out(me.tab, "<")
+  me.press("Edit a copy")
+  expect me.shows("5 1y 2S 1\n4m> 2r 1gv 5F\n6g^ 3m 5r< 6y")
+  expect me.verdict() == "Can be won in 2 nudges, in 1 way. It hides an endless walk."
+  me.use_at(at(2, 1), "Flag")
+  expect me.verdict() == "Can be won in 1 nudge, in 1 way."
+  me.use_at(at(3, 4), "Flag")
+  expect me.verdict() == "The flag can't be reached in 7 nudges. It hides an endless walk."
+  me.tab.press("c")
+  expect me.tab.is_disabled("Share") and me.tab.copied() is none
+}
+
+test "a wild field and a daily one can be copied too" {
+  id = each("wild-7", "daily-2027-01-08")
+  me = builder_at("/?puzzle={id}")
+  me.press("Edit a copy")
+  me.tab.reload()
+  expect shows(me.tab, copied(id))
+}
+
+test "leaving for the workshop during a winning walk keeps its flag, and shows it at once" {
+  me = builder_at("/")
+  me.tab.press("right")
+  me.press("Edit a copy")
+  me.tab.press("p")
+  expect me.tab.is_visible("1 of 18 flags reached")
+  me.tab.press("escape")
+  me.tab.back()
+  expect title(me.tab) == "One Good Push" and headline(me.tab) == "1 nudge left"
 }
