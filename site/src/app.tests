@@ -15,6 +15,20 @@ test "one nudge walks the spring to the first flag, which isn't announced until 
     == "It took 5 steps, every one of them down, to reach a flag that began 3 levels higher."
 }
 
+// This is README.md's example.
+test "Hairpin is won by up and then right" {
+  set_time_limit(2m)
+  tab = open("/?puzzle=hairpin")
+  tab.press("up")
+  wait(3s)
+  expect status(tab) == "The spring took 2 steps, and rests at 6. Which way now?"
+  tab.press("right")
+  wait(7s)
+  expect headline(tab) == "You reached the flag!"
+  expect status(tab)
+    == "It took 10 steps, every one of them down, to reach a flag that began 1 level higher."
+}
+
 test "a nudge that can't be taken is explained, and costs nothing" {
   tab = open("/")
   tab.press("left")

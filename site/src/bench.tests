@@ -1,5 +1,5 @@
 // The workshop's picture and its layout. workshop.tests has the building.
-import test_tabs { BoundingBox, BrowserTab, css, wait }
+import test_tabs { BoundingBox, BrowserTab, TestColor, css, wait }
 import ./builder { builder_at }
 import ./commands { workshop_commands }
 import ./helpers { Hand, screens, status }
@@ -24,6 +24,26 @@ test "the real canvas shows the draft as it's changed, and the cursor" {
 
   // These are a stone's gray and the cursor's mint.
   expect colors == [(146, 151, 170), (133, 255, 214)]
+}
+
+// A sample of the colors on the first draft's flag.
+fn flag_cloth(tab: BrowserTab) -> List<TestColor> {
+  size = tab.bounding_box(css("canvas"))
+  camera = Camera.framing(all_spots(), size.width, size.height)
+  List.filled_by(24, i => {
+    pixel = camera.project(top_of(at(2, 6), 5.0).raised(0.45 + 0.02 * F64(i)))
+    tab.color_at(css("canvas"), pixel.x, pixel.y)
+  })
+}
+
+test "the workshop's flag waves, except for someone who has asked for less motion" {
+  (tab, is_calm) = (builder_at("/?workshop").tab, each(false, true))
+  tab.set_reduced_motion(is_calm)
+  tab.set_frame_rate(5)
+  wait(2s)
+  before = flag_cloth(tab)
+  wait(600ms)
+  expect (flag_cloth(tab) == before) == is_calm
 }
 
 test "the workshop fits on a phone without scrolling" {

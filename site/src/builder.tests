@@ -115,6 +115,8 @@ pub fn Builder.link(self, first: Spot, second: Spot) {
   if @hand == :keys { @press("Link") }
 }
 
+pub fn Builder.is_linking(self) -> Bool { @tab.attribute("Link", "aria-pressed") == "true" }
+
 pub fn Builder.verdict(self) -> Text { @tab.texts(css(".verdict")).join("") }
 
 pub fn Builder.shows(self, field: Str) -> Bool { shows(@tab, drawn(field)) }

@@ -1,5 +1,5 @@
 // "Edit a copy", and the question that it asks.
-import test_tabs { css, role }
+import test_tabs { css, role, wait }
 import ./builder { Builder, builder_at, shows }
 import ./helpers { Hand, headline, play_out, screens, status, title }
 import ./rules/samples { at, copied, first_draft }
@@ -108,6 +108,21 @@ test "the game's keys do nothing behind the question, even after a press outside
   expect is_asked(me)
   me.tab.press("escape")
   expect me.tab.screen() == screen
+}
+
+test "a walk goes on behind the question, and its flag is there after a no" {
+  me = builder_at("/?workshop", hand: :mouse)
+  build_stairs(me)
+  open_puzzle(me, "One Good Push")
+  me.tab.set_frame_rate(5)
+  me.tab.press("right")
+  me.press("Edit a copy")
+  wait(6s)
+  expect is_asked(me)
+  me.press("Keep my draft")
+  expect headline(me.tab) == "You reached the flag!" and me.tab.is_visible(role(:img, "Flag found"))
+  me.tab.press("w")
+  expect me.shows(stairs_draft)
 }
 
 test "Back or a reload takes the question away, and keeps the draft" {

@@ -253,6 +253,13 @@ test "a handmade link is played like a wild field, and keeps a flag of its own" 
   expect tab.is_visible("0 of 18 flags reached")
 }
 
+test "after a handmade field, the next puzzle is a wild one" {
+  tab = open("/?puzzle={shared_id}")
+  play_out(tab, ">^<")
+  tab.click("Next puzzle")
+  expect title(tab).starts_with("Wild Field") and tab.is_visible("Freshly grown")
+}
+
 // catalog.tests tries every cut and every change.
 test "a handmade link that's cut short or changed says so" {
   last = shared_id.size - 1

@@ -98,6 +98,18 @@ test "a link stays on show until the draft changes" {
   expect me.tab.count(css(".shared input")) == 0 and shared_link(me) == first
 }
 
+test "a link stays on show behind How to play, and is gone after a trial" {
+  me = builder_at("/?workshop", hand: :mouse)
+  link = shared_link(me)
+  me.press("How to play")
+  me.press("Close")
+  expect me.tab.value("Link to share").ends_with(link)
+  me.press("Try it")
+  expect me.tab.is_visible("Trying it")
+  me.press("Back to the workshop")
+  expect title(me.tab) == "Workshop" and me.tab.count(css(".shared input")) == 0
+}
+
 pub data LockedClipboard {}
 
 pub LockedClipboard is Copier {

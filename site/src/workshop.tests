@@ -1,7 +1,8 @@
-import test_tabs { css, role }
+import test_tabs { BrowserTab, css, role }
 import ./builder { Builder, builder_at, shows }
 import ./helpers { Hand, headline, open, pixel_of, play_out, press_at, status, title }
 import ./rules/samples { at, drawn, first_draft }
+import ./scene/camera { Pixel }
 
 with test_tabs
 
@@ -224,6 +225,62 @@ test "a link that's given up links nothing" {
   expect me.tab.attribute("Link", "aria-pressed") == "false"
   Builder { ..me, hand: :mouse }.go_to(at(2, 6))
   expect me.shows(first_draft) and me.tab.is_disabled("Undo")
+}
+
+test "a click off the base gives up a link, and a stone can't be linked to itself" {
+  me = builder_at("/?workshop")
+  me.press("Link")
+  me.tab.press("down")
+  expect status(me.tab) == "In row 3, column 1, a gap. Press Link to finish the pair here."
+  expect me.is_linking()
+  press_at(me.tab, Pixel { x: 2.0, y: 2.0 })
+  expect not me.is_linking() and status(me.tab) == "In row 3, column 1, a gap."
+  me.tab.press("up")
+  for _ in 0..2 { me.press("Link") }
+  expect status(me.tab) == "A link needs two different stones, so nothing was linked."
+  expect me.tab.is_disabled("Undo")
+}
+
+test "a refusal gives way to the chosen spot after Escape, a click, Undo or a trial" {
+  me = builder_at("/?workshop", hand: :mouse)
+  me.press("Add")
+  expect status(me.tab) == "There's already a step there."
+  match each(0, 1, 2, 3) {
+    0 => me.tab.press("escape")
+    1 => me.go_to(at(2, 1))
+    2 => me.tab.press("z")
+    else => {
+      me.press("Try it")
+      me.press("Back to the workshop")
+    }
+  }
+
+  expect status(me.tab) == "In row 2, column 1, stone at 2, with the spring."
+}
+
+test "another tab's edit gives up a link that's half made" {
+  (first, second) = (builder_at("/?workshop"), builder_at("/?workshop"))
+  first.press("Link")
+  expect first.is_linking()
+  second.press("Height 3")
+  expect not first.is_linking() and first.tab.is_enabled("Undo")
+  expect status(first.tab) == "In row 2, column 1, stone at 3, with the spring."
+}
+
+fn hold(tab: BrowserTab, key: Str) {
+  tab.key_down(key)
+  for _ in 0..3 { tab.key_repeat(key) }
+  tab.key_up(key)
+}
+
+test "a key that's held makes one edit, or takes one back" {
+  me = builder_at("/?workshop")
+  hold(me.tab, "+")
+  expect me.shows(first_draft.replace("2S", "3S"))
+  me.press("Raise")
+  expect me.shows(first_draft.replace("2S", "4S"))
+  hold(me.tab, "z")
+  expect me.shows(first_draft.replace("2S", "3S"))
 }
 
 test "two tabs share the one draft, and Undo goes back through the edits of both" {
