@@ -2,6 +2,7 @@
 import browser
 import icons { Icon }
 import ./commentary
+import ./easel
 import ./journey
 import ./rules/draft { all_spots }
 import ./rules/field { Height, highest, lowest }
@@ -9,7 +10,6 @@ import ./rules/grid { Direction }
 import ./scene/motion { Stride }
 import ./scene/scene { Scene, Workbench }
 import ./sharing
-import ./toy
 import ./workshop { Tool }
 
 pub view Bench() {
@@ -66,25 +66,18 @@ view DraftCanvas() {
   <div
     class="toy"
     role="presentation"
-    on.click={workshop.choose(toy.spot_under(scene(event.time_stamp / 1000.0), event))}
+    on.click={workshop.choose(easel.spot_under(event, scene_at))}
   >
     <canvas
       role="img"
       class="clickable"
       aria-label={commentary.describe_board(workshop.draft.board(), workshop.draft.flag)}
-      on.mount={await keep_painting(element)}
+      on.mount={await easel.keep_painting(element, scene_at)}
     ></canvas>
   </div>
 }
 
-fn keep_painting(canvas: HTMLCanvasElement) {
-  loop {
-    now = await Window.next_frame()
-    toy.paint(canvas, scene(now / 1000.0))
-  }
-}
-
-fn scene(seconds: F64) -> Scene {
+fn scene_at(seconds: F64) -> Scene {
   (draft, cursor) = (workshop.draft, workshop.cursor)
   Scene {
     stride: Stride.standing(draft.board()),
@@ -92,7 +85,7 @@ fn scene(seconds: F64) -> Scene {
     choices: [],
     inspected: if draft.step_at(cursor) is none { none } else { cursor },
     celebration: none,
-    seconds: if toy.is_calm() { 0.0 } else { seconds },
+    seconds,
     workbench: Workbench { spots: all_spots(), cursor, linking: workshop.linking },
   }
 }
