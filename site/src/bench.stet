@@ -4,11 +4,10 @@ import icons { Icon }
 import ./commentary
 import ./easel
 import ./journey
-import ./rules/draft { all_spots }
 import ./rules/field { Height, highest, lowest }
 import ./rules/grid { Direction }
-import ./scene/motion { Stride }
-import ./scene/scene { Scene, Workbench }
+import ./scene/bench_scene { BenchScene }
+import ./scene/scene { Scene }
 import ./sharing
 import ./workshop { Tool }
 
@@ -78,16 +77,7 @@ view DraftCanvas() {
 }
 
 fn scene_at(seconds: F64) -> Scene {
-  (draft, cursor) = (workshop.draft, workshop.cursor)
-  Scene {
-    stride: Stride.standing(draft.board()),
-    flag: draft.flag,
-    choices: [],
-    inspected: if draft.step_at(cursor) is none { none } else { cursor },
-    celebration: none,
-    seconds,
-    workbench: Workbench { spots: all_spots(), cursor, linking: workshop.linking },
-  }
+  :bench(BenchScene(workshop.draft, workshop.cursor, linking: workshop.linking, seconds: seconds))
 }
 
 live step = workshop.draft.step_at(workshop.cursor)

@@ -4,6 +4,7 @@ import ./builder { builder_at }
 import ./commands { workshop_commands }
 import ./helpers { Hand, screens, status }
 import ./rules/code { code_of }
+import ./rules/draft { all_spots }
 import ./rules/samples { at, drawn, first_draft }
 import ./scene/camera { Camera, top_of }
 import ./sharing { Copier, LockedClipboard }

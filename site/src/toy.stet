@@ -5,6 +5,8 @@ import ./easel
 import ./journey
 import ./play
 import ./rules/grid { Spot }
+import ./scene/pieces { Pieces }
+import ./scene/play_scene { PlayScene }
 import ./scene/scene { Scene }
 
 // The step that the mouse is over, or that a finger last touched.
@@ -49,12 +51,10 @@ fn choose(chosen: Spot?) {
 }
 
 fn scene_at(seconds: F64) -> Scene {
-  Scene {
-    stride: play.stride,
-    flag: play.stage.puzzle.flag,
+  :play(PlayScene {
+    pieces: Pieces { stride: play.stride, flag: play.stage.puzzle.flag, seconds },
     choices: play.choices,
     inspected: @inspected,
     celebration: if easel.is_calm() { none } else { play.celebration },
-    seconds,
-  }
+  })
 }

@@ -131,8 +131,8 @@ test "the spring is painted on its own step, and the flag's step has a golden ri
   expect columns_with(tab, ink, [2, 6, 4, 2, 6, 5], 0.16, 0.42) == [6]
 }
 
-// scene.tests reads whole frames. The tests below see that the page asks for the right one, and
-// that a real canvas shows it.
+// play_scene.tests reads whole frames. The tests below see that the page asks for the right one,
+// and that a real canvas shows it.
 const white = (255, 255, 255)
 
 // Where there's ink in a grid over the number on a step of the first puzzle.

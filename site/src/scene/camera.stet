@@ -4,7 +4,7 @@ import ../rules/field { highest }
 import ../rules/grid { Spot }
 
 // These angles and sizes are chosen so that a tall step never hides the number or the arrow on one
-// behind it, even with the spring or the flag on top. scene.tests checks that.
+// behind it, even with the spring or the flag on top. play_scene.tests checks that.
 const turn = 13.0.to_radians()
 const tilt = 49.0.to_radians()
 const level_rise = 0.19

@@ -9,11 +9,11 @@ pub Probe is Canvas {
   fn set_opacity(self, _opacity: F64) {}
 
   fn fill(edit self, outline: [Pixel], _color: Str) {
-    if @is_within(outline) { @is_hit = true }
+    if is_within(@pixel, outline) { @is_hit = true }
   }
 
   fn shade(edit self, outline: [Pixel], _left: F64, _right: F64, _paint: Paint) {
-    if @is_within(outline) { @is_hit = true }
+    if is_within(@pixel, outline) { @is_hit = true }
   }
 
   fn line(edit self, points: [Pixel], _color: Str, width: F64, is_closed: Bool) {
@@ -31,8 +31,8 @@ pub Probe is Canvas {
 }
 
 // A pixel that's inside an outline has an odd number of its edges to the right.
-fn Probe.is_within(self, outline: [Pixel]) -> Bool {
-  edges(outline, true).count(edge => edge.passes_right_of(@pixel)) % 2 == 1
+pub fn is_within(pixel: Pixel, outline: [Pixel]) -> Bool {
+  edges(outline, true).count(edge => edge.passes_right_of(pixel)) % 2 == 1
 }
 
 data Edge { from: Pixel, to: Pixel }
