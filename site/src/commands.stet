@@ -22,7 +22,7 @@ pub type Action =
   | help
   | move_cursor(Direction)
   | use_tool(Tool)
-  | cancel_link
+  | give_up_link
   | undo_edit
   | try_draft
   | share
@@ -56,7 +56,7 @@ pub const workshop_commands: List<Command<Action>> = [
   Command { id: :use_tool(:arrow(:right)), label: "Point right", keys: "shift+right" },
   Command { id: :use_tool(:arrow(none)), label: "No arrow", keys: "n" },
   Command { id: :use_tool(:link), label: "Link, on each stone", keys: "l" },
-  Command { id: :cancel_link, label: "Give up a link", keys: "escape" },
+  Command { id: :give_up_link, label: "Give up a link", keys: "escape" },
   Command { id: :use_tool(:unlink), label: "Unlink", keys: "u" },
   Command { id: :use_tool(:spring), label: "Move the spring here", keys: "s" },
   Command { id: :use_tool(:flag), label: "Move the flag here", keys: "f" },
@@ -106,7 +106,7 @@ pub fn press(key: KeyEvent) {
     :help => overlay.show(:help)
     :move_cursor(direction) => workshop.move_cursor(direction)
     :use_tool(tool) => workshop.use_tool(tool)
-    :cancel_link => workshop.settle()
+    :give_up_link => workshop.give_up_link()
     :undo_edit => workshop.take_back()
     :try_draft => journey.try_draft()
     :share => sharing.share()

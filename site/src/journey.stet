@@ -34,10 +34,8 @@ task follow_address {
 
 fn open_workshop() {
   @is_building = true
-  workshop.settle()
-
-  // This leaves any walk that was being shown.
-  play.start_over()
+  workshop.give_up_link()
+  play.leave_walk()
 
   // The address may be for a trial of a draft that can't be played any more.
   if @wanted_workshop != "" { router.replace("?workshop") }

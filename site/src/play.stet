@@ -98,8 +98,9 @@ fn try_nudge(direction: Direction) -> Outcome {
     return :refused
   }
 
-  settle()
   @playback = @game.walks.last().map(walk => Playback(walk))
+  @celebration = none
+  @remark = none
   :taken
 }
 
@@ -130,10 +131,9 @@ pub fn undo() {
   // With no nudge to take back, there's nothing new to say.
   claim @remark == if old @game.walks.is_empty() { old @remark } else { none }
 
-  kept = if @game.walks.is_empty() { @remark } else { none }
+  if not @game.walks.is_empty() { @remark = none }
   @game.undo()
-  settle()
-  @remark = kept
+  leave_walk()
 }
 
 pub fn start_over() {
@@ -141,13 +141,17 @@ pub fn start_over() {
   claim @game.walks.is_empty() and @playback is none and @celebration is none and @remark is none
 
   @game = Game(@stage.puzzle)
-  settle()
+  @remark = none
+  leave_walk()
 }
 
-fn settle() {
+// Stops showing the latest walk, and any celebration of it. Unlike finish_walk, it cheers nothing.
+pub fn leave_walk() {
+  claim identical((@stage, @game, @remark), old (@stage, @game, @remark))
+  claim @playback is none and @celebration is none
+
   @playback = none
   @celebration = none
-  @remark = none
 }
 
 // Jumps to the end of the walk that's being shown.

@@ -27,7 +27,7 @@ test "turning the sound off cuts a cheer short" with test_tabs, Speaker = Ear {}
 // Only a cheer goes above the top of the scale.
 test "a walk that was left is never cheered" with test_tabs, Speaker = Ear {} {
   (address, nudge) = each(("/", "right"), ("/?puzzle=perpetual-motion", "down"))
-  key = each("n", "z", "r", "s")
+  key = each("n", "z", "r", "w", "s")
   tab = open(address)
   tab.press(nudge)
   wait(1s)

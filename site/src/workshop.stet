@@ -50,34 +50,39 @@ pub type Tool =
 
 pub fn use_tool(tool: Tool) {
   first = @linking
-  settle()
+  give_up_link()
   apply(tool, first) catch refusal { @remark = commentary.explain_edit_refusal(refusal) }
 }
 
 // Link is used on each of the two stones, and `first` is the one that it was begun on.
 fn apply(tool: Tool, first: Spot?) {
   step = @draft.step_at(@cursor)
-  edited = match tool {
-    :add_stone => @draft.with_stone(@cursor, new_stone_height)
-    :remove => @draft.without(@cursor)
-    :height(height) if step is none => @draft.with_stone(@cursor, height)
-    :height(height) => @draft.with_height(@cursor, height)
-    :lower => @draft.with_height(@cursor, (step else fail Refusal.no_step).height - 1)
-    :raise => @draft.with_height(@cursor, (step else fail Refusal.no_step).height + 1)
-    :stairs => @draft.with_stairs(@cursor)
-    :arrow(arrow) => @draft.with_arrow(@cursor, arrow)
-    :link => @draft.linked(first else return begin_link(), @cursor)
-    :unlink => @draft.unlinked(@cursor)
-    :spring => @draft.with_spring(@cursor)
-    :flag => @draft.with_flag(@cursor)
+  match tool {
+    :add_stone => change_to(@draft.with_stone(@cursor, new_stone_height))
+    :remove => change_to(@draft.without(@cursor))
+    :height(height) if step is none => change_to(@draft.with_stone(@cursor, height))
+    :height(height) => change_to(@draft.with_height(@cursor, height))
+    :lower => change_to(@draft.with_height(@cursor, (step else fail Refusal.no_step).height - 1))
+    :raise => change_to(@draft.with_height(@cursor, (step else fail Refusal.no_step).height + 1))
+    :stairs => change_to(@draft.with_stairs(@cursor))
+    :arrow(arrow) => change_to(@draft.with_arrow(@cursor, arrow))
+    :link if first is some(stone) => change_to(@draft.linked(stone, @cursor))
+    :link => begin_link()
+    :unlink => change_to(@draft.unlinked(@cursor))
+    :spring => change_to(@draft.with_spring(@cursor))
+    :flag => change_to(@draft.with_flag(@cursor))
   }
-
-  change_to(edited)
 }
 
 fn begin_link() {
   @draft.require_stone(@cursor)
   @linking = @cursor
+}
+
+// The message goes back to describing the chosen spot, even if it was a refusal.
+pub fn give_up_link() {
+  @linking = none
+  @remark = none
 }
 
 pub fn would_lose_work_to(puzzle: Puzzle) -> Bool {
@@ -89,16 +94,26 @@ pub fn copy_puzzle(puzzle: Puzzle) {
   @cursor = puzzle.start.spring
 }
 
-// An edit that changes nothing leaves nothing to undo.
 fn change_to(take edited: Draft) {
-  if edited == @draft { return }
+  if step_to(edited) { save() }
+}
+
+// There's only one draft. Another tab's edit is a step here too, so Undo can't jump over it.
+fn follow_other_tab() {
+  if step_to(saved_draft()) { give_up_link() }
+}
+
+// Replaces the draft, as one step for Undo. If that would change nothing, it returns false and
+// leaves nothing to undo.
+fn step_to(take next: Draft) -> Bool {
+  if next == @draft { return false }
   @history.record(@draft)
-  @draft = edited
-  save()
+  @draft = next
+  true
 }
 
 pub fn take_back() {
-  settle()
+  give_up_link()
   var earlier = @draft
   if not @history.undo(edit earlier) { return }
   @draft = earlier
@@ -107,26 +122,13 @@ pub fn take_back() {
 
 fn save() { @saved.set(code_of(@draft)) }
 
-// There's only one draft. Another tab's edit is a step here too, so Undo can't jump over it.
-fn follow_other_tab() {
-  if saved_draft() == @draft { return }
-  settle()
-  @history.record(@draft)
-  @draft = saved_draft()
-}
-
 // A click or a tap, which finishes a link that has been begun. It's none if it was off the base.
 pub fn choose(chosen: Spot?) {
-  @cursor = chosen else return settle()
-  if @linking is none { settle() } else { use_tool(:link) }
+  @cursor = chosen else return give_up_link()
+  if @linking is none { @remark = none } else { use_tool(:link) }
 }
 
 pub fn move_cursor(direction: Direction) {
   @remark = none
   if is_on_grid(@cursor.toward(direction)) { @cursor = @cursor.toward(direction) }
-}
-
-pub fn settle() {
-  @linking = none
-  @remark = none
 }
