@@ -3,8 +3,8 @@ import test_tabs { BoundingBox, BrowserTab, TestColor, css, wait }
 import ./builder { builder_at }
 import ./commands { workshop_commands }
 import ./helpers { Hand, screens, status }
+import ./rules/bench_grid { all_spots }
 import ./rules/code { code_of }
-import ./rules/draft { all_spots }
 import ./rules/samples { at, drawn, first_draft }
 import ./scene/camera { Camera, top_of }
 import ./sharing { Copier, LockedClipboard }

@@ -2,8 +2,9 @@
 import test_tabs { BrowserTab, css, open_blank_tab, role, wait }
 import ./commentary
 import ./helpers { Hand, press_at, status }
+import ./rules/bench_grid { all_spots }
 import ./rules/code { read_code }
-import ./rules/draft { Draft, all_spots }
+import ./rules/draft { Draft }
 import ./rules/grid { Spot }
 import ./rules/samples { at, drawn, first_draft }
 import ./scene/camera { Camera, Pixel, floor_at, top_of }

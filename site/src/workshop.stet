@@ -3,9 +3,10 @@
 import storage
 import extra/undo
 import ./commentary
+import ./rules/bench_grid { is_on_grid }
 import ./rules/campaign
 import ./rules/code { code_of, read_code }
-import ./rules/draft { Draft, Refusal, is_on_grid }
+import ./rules/draft { Draft, Refusal }
 import ./rules/field { Height }
 import ./rules/grid { Direction, Spot }
 import ./rules/puzzle { Puzzle }

@@ -3,7 +3,8 @@
 // A code is 63 digits in base 31, which are written 0 to 9 and a to u. The first 30 give each
 // spot's height and arrow, and the next 30 its color. Then come the spring's spot, the flag's, and
 // a check digit, which is the sum of the others. So no two codes differ in just one place.
-import ./draft { Draft, columns, is_on_grid, number_of, rows, spot_numbered }
+import ./bench_grid { columns, is_on_grid, number_of, rows, spot_numbered }
+import ./draft { Draft }
 import ./field { Color, Field, Height, Step, is_in_a_pair }
 import ./grid { Direction, Spot }
 

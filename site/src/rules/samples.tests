@@ -1,8 +1,9 @@
 // The spots, puzzles, games and drafts that tests are made from. Every test names a spot by `at`,
 // and a puzzle by its id.
+import ./bench_grid { all_spots }
 import ./campaign { stages }
 import ./catalog
-import ./draft { Draft, all_spots }
+import ./draft { Draft }
 import ./field { Field }
 import ./game { Game }
 import ./grid { Direction, Spot }

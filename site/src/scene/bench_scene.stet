@@ -1,5 +1,6 @@
 // A frame of the workshop, whose base has room for every spot, and whose gaps can be picked too.
-import ../rules/draft { Draft, all_spots }
+import ../rules/bench_grid { all_spots }
+import ../rules/draft { Draft }
 import ../rules/grid { Spot }
 import ./base { draw_base, floor_tile }
 import ./brush { Brush }
