@@ -2,28 +2,29 @@
 import ./grid { Direction, Spot }
 import ./walk { Board, Walk, walk_from }
 
-// Where a nudge leaves things, or none if the spring can't go that way.
-fn after_nudge(board: Board, direction: Direction, flag: Spot) -> Board? {
-  claim (result is none) == not board.facing(direction).can_step()
-  claim if result is some(end) {
-    identical(end, walk_from(board.facing(direction), flag).last())
-  }
+// The walk that a nudge sets off. It's none if the spring can't go that way, or is at the flag,
+// since no nudge follows a win.
+fn nudged_walk(board: Board, direction: Direction, flag: Spot) -> Walk? {
+  claim (result is none) == (board.spring == flag or not board.facing(direction).can_step())
+  claim if result is some(walk) { identical(walk, walk_from(board.facing(direction), flag)) }
 
   start = board.facing(direction)
-  if start.can_step() { walk_from(start, flag).last() } else { none }
+  if start.spring != flag and start.can_step() { walk_from(start, flag) } else { none }
 }
 
 // Whether some way of spending at most `nudges` ends on the flag.
 pub spec fn can_win(board: Board, flag: Spot, nudges: Int) -> Bool {
   if board.spring == flag { return true }
   nudges > 0 and any direction: Direction {
-    after_nudge(board, direction, flag) is some(end) and can_win(end, flag, nudges - 1)
+    nudged_walk(board, direction, flag) is some(walk) and can_win(walk.last(), flag, nudges - 1)
   }
 }
 
 // Whether this nudge can be taken, and leaves the flag within reach of the rest.
 pub spec fn leads_to_win(board: Board, direction: Direction, flag: Spot, nudges: Int) -> Bool {
-  nudges > 0 and after_nudge(board, direction, flag) is some(end) and can_win(end, flag, nudges - 1)
+  nudges > 0
+    and nudged_walk(board, direction, flag) is some(walk)
+    and can_win(walk.last(), flag, nudges - 1)
 }
 
 // A nudge after which the flag can still be reached, or none if there's no such nudge.
@@ -33,21 +34,12 @@ pub fn winning_nudge(board: Board, flag: Spot, nudges: Int) -> Direction? {
 
   if nudges <= 0 { return none }
   for direction in Direction.all {
-    end = after_nudge(board, direction, flag) else continue
+    walk = nudged_walk(board, direction, flag) else continue
+    end = walk.last()
     if end.spring == flag or winning_nudge(end, flag, nudges - 1) is not none { return direction }
   }
 
   none
-}
-
-// The walk that a nudge sets off, or none if the spring can't go that way or is already at the
-// flag.
-fn nudged_walk(board: Board, direction: Direction, flag: Spot) -> Walk? {
-  claim (result is none) == (board.spring == flag or not board.facing(direction).can_step())
-  claim if result is some(walk) { identical(walk, walk_from(board.facing(direction), flag)) }
-
-  walk = walk_from(board.facing(direction), flag)
-  if walk.step_count() > 0 { walk } else { none }
 }
 
 // Whether some way of spending at most `nudges` sets off an endless walk.
@@ -77,8 +69,8 @@ pub spec fn ways_to_win(board: Board, flag: Spot, nudges: Int) -> Int {
   if board.spring == flag { return 1 }
   if nudges <= 0 { return 0 }
   Direction.all.sum(direction => {
-    if after_nudge(board, direction, flag) is some(end) {
-      ways_to_win(end, flag, nudges - 1)
+    if nudged_walk(board, direction, flag) is some(walk) {
+      ways_to_win(walk.last(), flag, nudges - 1)
     } else {
       0
     }
@@ -137,8 +129,8 @@ spec fn ways_among(board: Board, flag: Spot, nudges: Int, tried: Int) -> Int {
 
   if nudges <= 0 or tried <= 0 or tried > 4 { return 0 }
   earlier = ways_among(board, flag, nudges, tried - 1)
-  end = after_nudge(board, Direction.all[tried - 1], flag) else return earlier
-  earlier + ways_to_win(end, flag, nudges - 1)
+  walk = nudged_walk(board, Direction.all[tried - 1], flag) else return earlier
+  earlier + ways_to_win(walk.last(), flag, nudges - 1)
 }
 
 proof fn all_four_are_every_way(board: Board, flag: Spot, nudges: Int) {
