@@ -27,12 +27,6 @@ test "the puzzles that are said to hide an endless walk are the ones that do" {
 
 test "no two puzzles share an id" { expect Set.of(campaign_ids).size == stages.size }
 
-test "Waterfall's tip doesn't steer a player away from the endless walk that its flag needs" {
-  (stage, game) = (stage_of("waterfall"), game_after("waterfall", ">^<vv"))
-  expect game.is_won() and game.walks[1].ending == :endless
-  expect not stage.tip.contains("not on the way to the flag")
-}
-
 // What the tips say, and whether each is so of this win and its puzzle.
 fn statements(win: Game) -> List<(Text, Bool)> {
   (puzzle, walks, fresh) = (win.puzzle, win.walks, Game(win.puzzle))

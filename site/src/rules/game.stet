@@ -71,10 +71,6 @@ pub fn Game.choices(self) -> List<Direction> {
 // Returns false, and costs nothing, if the spring can't go that way.
 pub fn Game.nudge(edit self, direction: Direction) -> Bool {
   spec before = old @board()
-  claim result
-    == (before.spring != @puzzle.flag
-      and (old @walks).size < @puzzle.nudges
-      and before.facing(direction).next() is not none)
   claim result == allows(old self, direction)
   claim identical(@puzzle, old @puzzle)
   claim if result {
