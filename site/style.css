@@ -237,130 +237,20 @@ main {
   white-space: normal;
 }
 
-.tools {
+.game-buttons {
   display: grid;
   flex: 1;
   grid-template: 65px 65px / 1fr 1fr;
   gap: 8px;
 }
 
-.tools button {
+.game-buttons button {
   flex-direction: column;
   gap: 4px;
   height: 100%;
   padding: 0;
   font-size: 0.85rem;
 }
-
-/* The workshop */
-
-/* No words can move the tools. The bench's size comes from the window alone, and the tools are a
-   set distance from its foot, so words that need more room take it from above. The browser mustn't
-   scroll to follow them. */
-.bench {
-  contain: size;
-  overflow-anchor: none;
-  grid-template-rows: minmax(0, 1fr) auto auto auto 0;
-  min-height: 29rem;
-}
-
-/* There's room for the longest verdict, so that the canvas stays where it is. */
-.verdict {
-  min-height: 2lh;
-  margin: 0;
-  color: var(--soft);
-  font-weight: 600;
-}
-
-.verdict.works {
-  color: var(--gold);
-}
-
-.bench .report p {
-  line-height: 1.3;
-}
-
-/* The shared link takes its room from the canvas, unless there's room for it under the tools. */
-.showcase {
-  grid-area: toy;
-  display: flex;
-  flex-direction: column;
-}
-
-.showcase .toy {
-  flex: 1;
-}
-
-@media (min-width: 761px) and (min-height: 640px) {
-  .bench {
-    grid-template-rows: minmax(0, 1fr) auto auto auto max(6rem, 50% - 14rem);
-  }
-
-  .showcase {
-    display: contents;
-  }
-
-  .shared {
-    grid-area: 5 / 1;
-  }
-}
-
-.shared {
-  color: var(--gold);
-}
-
-.shared input {
-  width: 100%;
-  margin-top: 4px;
-}
-
-.toolbox {
-  grid-area: controls;
-  display: grid;
-  gap: 8px;
-}
-
-.toolbox > div {
-  display: flex;
-  gap: 4px;
-}
-
-.toolbox button {
-  flex: 1;
-  min-width: 0;
-  height: 42px;
-  min-height: 0;
-  padding: 0;
-  touch-action: manipulation;
-}
-
-/* The look would shrink a button while it's pressed. */
-.toolbox button:active {
-  scale: none;
-}
-
-.toolbox .no-arrow {
-  flex: 2;
-}
-
-.toolbox .labeled button {
-  flex-direction: column;
-  gap: 2px;
-  min-width: max-content;
-  height: 52px;
-  padding: 0 2px;
-  font-size: 0.75rem;
-}
-
-.page .toolbox button[aria-pressed="true"] {
-  border-color: var(--gold);
-  background: rgb(255 211 107 / 0.16);
-  color: var(--gold);
-}
-
-.point-right svg { rotate: 90deg }
-.point-down svg { rotate: 180deg }
-.point-left svg { rotate: 270deg }
 
 /* The dialogs */
 
@@ -453,7 +343,10 @@ dialog > header p {
   height: 60px;
 }
 
-/* A phone that's held sideways has little height to spare. */
+/* Small screens. The workshop's section, below, repeats these two conditions. */
+
+/* A phone that's held sideways has little height to spare. Its panel is 2rem narrower too, which
+   leaves more for the toy. */
 @media (max-height: 480px) and (orientation: landscape) {
   .page > header {
     padding-top: 4px;
@@ -473,23 +366,6 @@ dialog > header p {
 
   .report {
     padding: 6px 12px;
-  }
-
-  .bench {
-    grid-template-rows: minmax(0, 1fr) auto auto;
-    min-height: 19rem;
-  }
-
-  .toolbox {
-    gap: 4px;
-  }
-
-  .toolbox button {
-    height: 34px;
-  }
-
-  .toolbox .labeled button {
-    height: 42px;
   }
 }
 
@@ -527,7 +403,153 @@ dialog > header p {
   .report h3 {
     margin: 0;
   }
+}
 
+/* The workshop's parts */
+
+/* There's room for the longest verdict, so that the canvas stays where it is. */
+.verdict {
+  min-height: 2lh;
+  margin: 0;
+  color: var(--soft);
+  font-weight: 600;
+}
+
+.verdict.works {
+  color: var(--gold);
+}
+
+.bench .report p {
+  line-height: 1.3;
+}
+
+.shared {
+  color: var(--gold);
+}
+
+.shared input {
+  width: 100%;
+  margin-top: 4px;
+}
+
+.toolbox {
+  grid-area: controls;
+  display: grid;
+  gap: 8px;
+}
+
+.toolbox > div {
+  display: flex;
+  gap: 4px;
+}
+
+.toolbox button {
+  flex: 1;
+  min-width: 0;
+  height: 42px;
+  min-height: 0;
+  padding: 0;
+  touch-action: manipulation;
+}
+
+/* The look would shrink a button while it's pressed. */
+.toolbox button:active {
+  scale: none;
+}
+
+.toolbox .no-arrow {
+  flex: 2;
+}
+
+.toolbox .labeled button {
+  flex-direction: column;
+  gap: 2px;
+  min-width: max-content;
+  height: 52px;
+  padding: 0 2px;
+  font-size: 0.75rem;
+}
+
+.page .toolbox button[aria-pressed="true"] {
+  border-color: var(--gold);
+  background: rgb(255 211 107 / 0.16);
+  color: var(--gold);
+}
+
+.point-right svg { rotate: 90deg }
+.point-down svg { rotate: 180deg }
+.point-left svg { rotate: 270deg }
+
+/* The workshop's layout
+
+   No words can move the tools. The bench's size comes from the window alone, and the tools are a
+   set distance from its foot, so words that need more room take it from above. The browser mustn't
+   scroll to follow them.
+
+   The bench is a <main>, and has the game's columns and areas. Since its contents can't stretch it,
+   each layout has a min-height that's just enough for them, and a shorter window scrolls. */
+
+/* 29rem is the title and verdict (90px), the message (89px) and the tools (202px), with five times
+   16px for the gaps and the padding. The last row is for the link, and is empty until the window is
+   large. */
+.bench {
+  contain: size;
+  overflow-anchor: none;
+  grid-template-rows: minmax(0, 1fr) auto auto auto [link] 0;
+  min-height: 29rem;
+}
+
+/* The link goes under the canvas, and takes its room from that. */
+.showcase {
+  grid-area: toy;
+  display: flex;
+  flex-direction: column;
+}
+
+.showcase .toy {
+  flex: 1;
+}
+
+/* In a large window, the link goes under the tools. 6rem holds its field and a note of two lines.
+   The rows above it and their gaps take about 28rem, so half the height less 14rem centers them. */
+@media (min-width: 761px) and (min-height: 640px) {
+  .bench {
+    grid-template-rows: minmax(0, 1fr) auto auto auto [link] max(6rem, 50% - 14rem);
+  }
+
+  .showcase {
+    display: contents;
+  }
+
+  .shared {
+    grid-area: link / 1;
+  }
+}
+
+/* On a phone that's held sideways, 19rem is the same three parts in their smaller sizes (61px, 67px
+   and 156px), with 20px for the gaps and the padding. */
+@media (max-height: 480px) and (orientation: landscape) {
+  .bench {
+    grid-template-rows: minmax(0, 1fr) auto auto;
+    min-height: 19rem;
+  }
+
+  .toolbox {
+    gap: 4px;
+  }
+
+  .toolbox button {
+    height: 34px;
+  }
+
+  .toolbox .labeled button {
+    height: 42px;
+  }
+}
+
+/* On an upright phone, the canvas is in the same column. 37.5rem is about 22.5rem for the three
+   parts and their gaps, and the 15rem that the game's canvas gets. */
+@media (max-width: 760px) and (orientation: portrait), (max-width: 560px) {
   .bench {
     grid-template-rows: auto minmax(0, 1fr) auto auto;
     gap: 4px;

@@ -67,7 +67,7 @@ pub view Controls() {
     } else {
       <Pad/>
     }
-    <div class="tools">
+    <div class="game-buttons">
       <button disabled={play.game.walks.is_empty()} on.click={play.undo()}>
         <Icon name={icons.undo_2}/>"Undo"
       </button>
