@@ -98,6 +98,8 @@ fn try_nudge(direction: Direction) -> Outcome {
     return :refused
   }
 
+  // The walk begins on the board that was being read out.
+  prove latest.boards[0].spring == told.spring and identical(latest.boards[0].field, told.field)
   @playback = @game.walks.last().map(walk => Playback(walk))
   @celebration = none
   @remark = none
