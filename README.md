@@ -2,7 +2,7 @@
 
 This is a puzzle toy that runs in a web page. You nudge a coiled spring, and it walks end over end down a field of linked pistons, which it reshapes as it goes. With only a few nudges, it has to reach a flag that began above it.
 
-There are eighteen puzzles, a daily field, and as many wild fields as you like. In the workshop, you can build a field of your own, learn whether it works, and send it to a friend.
+There are eighteen puzzles, five of which hide an endless walk. There's also a daily field, and as many wild ones as you like, each with a link to share. In the workshop, you can build a field of your own, learn whether it works, and send it to a friend.
 
 ## Win your first puzzle
 
@@ -49,7 +49,7 @@ You choose a spot, by a click, a tap or the arrow keys, and then a tool. A refus
 - **Try it** plays a draft whose flag is higher than its spring, with its allowance and for no medals. Its address is `?workshop=try`, which opens the workshop if the draft can't be tried. A trial keeps the field that it began with, and has "Back to the workshop" in place of "Edit a copy" and "Next puzzle". If it has no hint to give, Hint says "The flag can't be reached in 7 nudges."
 - **Share** gives a link to a draft that can be won, even if the browser won't copy it. The link is shown until the draft changes or the workshop is left. It's under the tools in a large window, and otherwise under the picture, which shrinks.
 - **A shared link** holds the whole field in at most 100 letters, digits and hyphens, and the same field always gives the same link. It opens as "A Handmade Field", with its allowance and medals of its own, and the next puzzle is a wild one. It's a bad link if it's cut short, has one character changed, or holds a field that couldn't have been shared.
-- **Edit a copy** makes the open puzzle the draft. It first asks "Replace your draft?", unless the draft is One Good Push or is already that field. Only "Replace it" does so, and it's never where "Edit a copy" was. "Keep my draft" has the focus, and it and Escape leave the game as it was. Back and Forward keep the draft too, and a walk goes on behind the question.
+- **Edit a copy** makes the open puzzle the draft. It first asks "Replace your draft?", unless the draft is One Good Push or is already that field. Only "Replace it" then replaces the draft, and it's never where "Edit a copy" was. "Keep my draft" has the focus, and it and Escape leave the game as it was. Back and Forward keep the draft too, and a walk goes on behind the question.
 
 ## Known limits
 
@@ -97,7 +97,7 @@ Everything else is only tested. That includes the way from a key, a click or a t
 ## The code
 
     stet prove          # proves the claims
-    stet test           # runs the tests, some of them in Chromium, in about six minutes
+    stet test           # runs the tests, some of them in Chromium, which takes several minutes
     stet release        # writes the site to site/dist
 
 | In site/src | What it has |
